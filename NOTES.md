@@ -1,0 +1,23 @@
+# Notes
+
+## Open questions about the spec
+- **Is `Manager-meg` a manager?** "The start of its name, in lower case" could mean that the name is
+  lowered first. It isn't: the name has to begin with the lower-case word, which grants less.
+- **May a manager assign the current driver once that name has left TOKENS?** R1 says both that a
+  driver must be in TOKENS and that assigning the current one succeeds. It gets `unknown_driver`, so
+  that the manager learns that nobody can visit the machine.
+- **What does a JSON name sent twice mean?** Guessing could book the wrong amount, so a field or a
+  coin that's sent twice is `bad_field`. Unknown fields may repeat.
+
+## Rules that must always hold
+1. No item goes unaccounted for. What a machine started with and was given, less what was taken
+   out, sold or missing, is what it holds, and no slot holds more than it can.
+2. No cent goes unaccounted for. All that was metered is in the machine, in an open bag, or in a
+   closed bag's accepted amount and variance.
+3. A counter counts blind. They learn nothing of a bag but its seal and state until it's closed and
+   they have counted it, and they never count it twice.
+4. A visit is booked once however often it's sent, and a seal is used once.
+5. What was answered with success is never lost or rewritten. Visits, counts and closed bags stay as
+   they are, and a visit is never parted from its bag.
+6. Callers do only what their role allows, and a driver reaches only the machines that are theirs
+   now.
