@@ -1,0 +1,60 @@
+// Who is calling, and the checks that come before a handler.
+import error
+import settings
+import server/auth
+import server/config
+import server/http { SignedIn }
+import server/verbs
+import ./refusals { Refusal }
+
+pub const max_body = 65_536
+
+pub type Role = manager | driver | counter
+
+pub fn role_of(name: Str) -> Role? {
+  copy Role.all.first_where(role => name.starts_with(role.name))
+}
+
+expect role_of("driver-dan") == :driver and role_of("counters") == :counter
+expect role_of("Manager-meg") is none and role_of("ex-manager") is none
+
+pub fn sign_in(request: http.SignInRequest) -> auth.SignIn<Text> {
+  auth.by_token(request.bearer(), settings.Given<config.Tokens>.get())
+}
+
+pub fn is_driver(name: Str) -> Bool {
+  role_of(name) == :driver and settings.Given<config.Tokens>.get().has(name)
+}
+
+// Refuses a stranger first, and then an unknown route. `Allowed` does the rest.
+pub data SpecOrder {}
+
+pub SpecOrder is http.Order<Text> {
+  fn answer(self, edit arrived: http.Arrived<Text>, steps: http.OrderSteps<Text>) -> http.Response {
+    arrived.require_caller()
+    route = arrived.require_route()
+
+    // A wrong role comes before a long body, which fails again when a handler's `Body` is read.
+    arrived.read_body(steps, max_body) catch error.Error { status: 413, .. } {}
+    arrived.run(steps, route)
+  }
+}
+
+// The roles that may use a route.
+pub trait Audience { const roles: List<Role> }
+
+pub type Managers {}
+pub Managers is Audience { roles = [:manager] }
+
+// A caller whose role is in the audience. Every handler takes one.
+pub check Allowed<A> { pub readonly by: SignedIn<Text>, pub readonly role: Role }
+
+pub Allowed<A: Audience> is verbs.Caller<Text> {
+  checks = Role.all.filter(role => not A.roles.has(role)).map(role => role.name)
+
+  fn admit(take by: SignedIn<Text>, _given: (), edit _tx: verbs.NoDatabase) -> Allowed<A> {
+    role = role_of(by.id) else fail Refusal.forbidden.error()
+    if not A.roles.has(role) { fail Refusal.forbidden.error() }
+    Allowed { by, role }
+  }
+}

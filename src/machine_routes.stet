@@ -1,0 +1,54 @@
+// The routes for machines.
+import json { Json }
+import server/http { Created, Request, Response }
+import server/verbs { Verbs }
+import ./bodies { valid }
+import ./callers { Allowed, Managers }
+import ./machines { Machine, Slot }
+import ./refusals { Refusal }
+import ./state { database }
+import ./values { Capacity, CashMeter, ItemMeter, Items, Tolerance }
+
+pub fn add_routes(edit router: http.Router<Text>) { router.write("POST /machines", create) }
+
+data MachineAnswer {
+  id: Text,
+  driver: Text,
+  tolerance: Int,
+  cash_meter: Int,
+  slots: List<Slot>,
+  seq: Int,
+}
+
+MachineAnswer is Json { casing = :camel }
+
+fn answer(id: Str, machine: Machine) -> MachineAnswer {
+  Machine { driver, tolerance, cash_meter, slots, seq, .. } = machine
+  MachineAnswer { id, driver, tolerance, cash_meter, slots, seq }
+}
+
+fn create(caller: Allowed<Managers>, request: Request, body: http.Body) -> Response {
+  doc = bodies.parse(body, ["id", "driver", "tolerance", "cashMeter", "slots"], slot_fields: [
+    "slot", "capacity", "stock", "meter",
+  ])
+
+  sent = doc.root()
+  id = bodies.id(sent, "id")
+  machine = Machine {
+    driver: bodies.text(sent, "driver"),
+    tolerance: valid(Tolerance.of(bodies.int(sent, "tolerance"))),
+    cash_meter: valid(CashMeter.of(bodies.int(sent, "cashMeter"))),
+    slots: bodies.slots(sent, (name, slot) => Slot {
+      slot: name,
+      capacity: valid(Capacity.of(bodies.int(slot, "capacity"))),
+      stock: valid(Items.of(bodies.int(slot, "stock"))),
+      meter: valid(ItemMeter.of(bodies.int(slot, "meter"))),
+    }),
+  }
+
+  is_driver = callers.is_driver(machine.driver)
+  database.write(request, caller.by, (state, _) => {
+    state.add_machine(id, machine, is_driver) catch Refusal(refusal) { fail refusal.error() }
+    Created(answer(id, machine)).respond()
+  })
+}

@@ -1,0 +1,43 @@
+// A server that reconciles the products and cash of vending routes. SPEC.md has its interface, and
+// NOTES.md the rules that must always hold.
+import cores
+import settings
+import system
+import server/config
+import server/http
+import server/saved_state
+import ./callers
+import ./machine_routes
+import ./refusals
+import ./state { database }
+
+const host = "127.0.0.1"
+
+fn add_routes(edit router: http.Router<Text>) {
+  router.ignore_idempotency_keys()  // The spec has its own rule for retries.
+  machine_routes.add_routes(edit router)
+}
+
+fn main() {
+  system.private_file_modes()  // so that this machine's other users can't read what it saves
+  port = settings.port("PORT") else 8080
+  tokens = config.tokens_from_env("TOKENS")
+  http_config = http.Config { max_body: callers.max_body }
+
+  // Check the settings first, since opening the data may upgrade it, and that can't be undone.
+  http_config.validate(host)
+  with settings.Given = settings.give(tokens), saved_state.Store = database.open() {
+    cores.each(config.core_count(port), _ => {
+      http.serve(
+        host,
+        port,
+        http_config,
+        callers.sign_in,
+        refusals.respond,
+        add_routes,
+        store: database.upkeep(),
+        order: callers.SpecOrder {},
+      )
+    })
+  }
+}

@@ -1,0 +1,37 @@
+// Helpers for the tests that run the real server on a simulated network and disk.
+import server/scenarios { Reply, TestClient, as_user }
+import ./main
+
+const names = [
+  "manager-meg", "driver-dan", "driver-dee", "counter-cat", "counter-col", "counter-cy",
+  "guest-gus",
+]
+
+fn token(name: Str) -> Text { "{name}-0123456789" }
+
+pub fn with_server(scene: fn()) {
+  tokens = names.map(name => "{name}:{token(name)}").join(",")
+  scenarios.run(main.main, settings: ["TOKENS={tokens}"], scene)
+}
+
+pub fn caller(name: Str) -> TestClient {
+  as_user(name).with_header("authorization", "Bearer {token(name)}")
+}
+
+pub fn meg() -> TestClient { caller("manager-meg") }
+pub fn dan() -> TestClient { caller("driver-dan") }
+
+// The status and body of a reply, as in `201 {"id":…}`.
+pub fn whole(reply: Reply) -> Text { "{reply.status()} {reply.body}" }
+
+// The status and word of an error, as in "409 exists", or just the status of a success.
+pub fn outcome(reply: Reply) -> Text {
+  if reply.status() < 400 { return "{reply.status()}" }
+  word = reply.text_at("error")
+  expect reply.body == `{"error":"` + word + `"}`
+  "{reply.status()} {word}"
+}
+
+// The machine of the spec's first example.
+pub const m1 = `{"id":"m1","driver":"driver-dan","tolerance":10,"cashMeter":99999900,`
+  + `"slots":[{"slot":"A1","capacity":20,"stock":10,"meter":999998}]}`

@@ -1,0 +1,56 @@
+// The stored data, the changes that can be made to it, and the rules that they all have to keep.
+import server/saved_state { Tx }
+import server/store
+import ./machines { Machine }
+import ./refusals { Refusal }
+import ./values { Id }
+
+pub type State {
+  pub readonly machines: store.Table<Text, Machine, store.InMemory, MachineIndexes> = store.Table(),
+}
+
+pub State is store.Tables
+
+pub data MachineIndexes { driver: store.Index<Text> }
+
+MachineIndexes is store.Indexes<Text, Machine> {
+  fn add_keys(edit self, _id: Text, machine: Machine) { @driver.add(machine.driver) }
+}
+
+pub const database = saved_state.Database<State>.new()
+
+// The most rows that may be stored. Tests pass smaller ones.
+pub data Caps { machines: Size = 2000, machines_per_driver: Size = 500 }
+
+// `is_driver` says whether the machine's driver is a caller with that role.
+pub fn State.add_machine(
+  edit self,
+  id: Id,
+  machine: Machine,
+  is_driver: Bool,
+  caps: Caps = Caps {},
+) {
+  if @machines.has(id) { fail Refusal.exists }
+  if not is_driver { fail Refusal.unknown_driver }
+  if machine.slots.any(slot => slot.stock > slot.capacity) { fail Refusal.bad_stock }
+  if @machines.size() >= caps.machines or @has_full_route(machine.driver, caps) {
+    fail Refusal.limit
+  }
+
+  @machines.insert(id, machine)
+}
+
+fn State.has_full_route(self, driver: Str, caps: Caps) -> Bool {
+  @machines.count_by(it => it.driver, driver) >= caps.machines_per_driver
+}
+
+pub State is saved_state.Stored {
+  // This runs after every change. If a rule is broken, nothing is saved.
+  fn rules(before: State, after: State, edit tx: Tx) {
+    State { machines } = after
+
+    machines_stay = machines.all_changes(before.machines, (_, _, machine) => machine is not none)
+    kept_machines = tx.keeps_rule("a machine is never deleted", machines_stay)
+    proved require kept_machines
+  }
+}
