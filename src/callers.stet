@@ -5,6 +5,7 @@ import server/auth
 import server/config
 import server/http { SignedIn }
 import server/verbs
+import ./machines { Machine }
 import ./refusals { Refusal }
 
 pub const max_body = 65_536
@@ -33,8 +34,9 @@ pub SpecOrder is http.Order<Text> {
   fn answer(self, edit arrived: http.Arrived<Text>, steps: http.OrderSteps<Text>) -> http.Response {
     arrived.require_caller()
     route = arrived.require_route()
+    arrived.blank_unreadable()  // An id such as %ff is then not found, in its turn.
 
-    // A wrong role comes before a long body, which fails again when a handler's `Body` is read.
+    // A wrong role comes before a long body, so `admit` meets this failure again and reports it.
     arrived.read_body(steps, max_body) catch error.Error { status: 413, .. } {}
     arrived.run(steps, route)
   }
@@ -46,15 +48,28 @@ pub trait Audience { const roles: List<Role> }
 pub type Managers {}
 pub Managers is Audience { roles = [:manager] }
 
+pub type ManagersAndDrivers {}
+pub ManagersAndDrivers is Audience { roles = [:manager, :driver] }
+
 // A caller whose role is in the audience. Every handler takes one.
 pub check Allowed<A> { pub readonly by: SignedIn<Text>, pub readonly role: Role }
+
+pub data Given { request: http.Request }
 
 pub Allowed<A: Audience> is verbs.Caller<Text> {
   checks = Role.all.filter(role => not A.roles.has(role)).map(role => role.name)
 
-  fn admit(take by: SignedIn<Text>, _given: (), edit _tx: verbs.NoDatabase) -> Allowed<A> {
+  fn admit(take by: SignedIn<Text>, given: Given, edit _tx: verbs.NoDatabase) -> Allowed<A> {
     role = role_of(by.id) else fail Refusal.forbidden.error()
     if not A.roles.has(role) { fail Refusal.forbidden.error() }
+    _ = given.request.any_sent().body()  // This fails if the body is too long, even in a GET.
     Allowed { by, role }
   }
+}
+
+// Refuses a caller who is neither a manager nor the machine's driver now.
+pub fn Allowed.check_reaches<A>(self, machine: Machine) {
+  claim succeeds == (@role == :manager or @by.id == machine.driver)
+
+  if @role != :manager and @by.id != machine.driver { fail Refusal.forbidden }
 }

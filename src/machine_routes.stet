@@ -3,13 +3,18 @@ import json { Json }
 import server/http { Created, Request, Response }
 import server/verbs { Verbs }
 import ./bodies { valid }
-import ./callers { Allowed, Managers }
+import ./callers { Allowed, Managers, ManagersAndDrivers }
+import ./lists { Page }
 import ./machines { Machine, Slot }
-import ./refusals { Refusal }
+import ./refusals { as_error }
 import ./state { database }
-import ./values { Capacity, CashMeter, ItemMeter, Items, Tolerance }
+import ./values { Capacity, CashMeter, Id, ItemMeter, Items, Tolerance }
 
-pub fn add_routes(edit router: http.Router<Text>) { router.write("POST /machines", create) }
+pub fn add_routes(edit router: http.Router<Text>) {
+  router.write("POST /machines", create)
+  router.read("GET /machines", list)
+  router.read("GET /machines/:id", show)
+}
 
 data MachineAnswer {
   id: Text,
@@ -47,8 +52,37 @@ fn create(caller: Allowed<Managers>, request: Request, body: http.Body) -> Respo
   }
 
   is_driver = callers.is_driver(machine.driver)
-  database.write(request, caller.by, (state, _) => {
-    state.add_machine(id, machine, is_driver) catch Refusal(refusal) { fail refusal.error() }
+  database.write(request, caller.by, (state, _) => as_error(() => {
+    state.add_machine(id, machine, is_driver)
     Created(answer(id, machine)).respond()
+  }))
+}
+
+fn show(caller: Allowed<ManagersAndDrivers>, request: Request, id: Str) -> MachineAnswer {
+  database.read(request, state => as_error(() => {
+    machine = state.machine(id)
+    caller.check_reaches(machine)
+    answer(id, machine)
+  }))
+}
+
+data Wanted { after: Id? }
+Wanted is http.Query { null_is_none = false }
+
+fn list(
+  caller: Allowed<ManagersAndDrivers>,
+  request: Request,
+  wanted: Wanted,
+) -> Page<MachineAnswer> {
+  after: Str = wanted.after else ""
+  database.read(request, state => {
+    rows = if caller.role == :manager {
+      state.machines.all().after(after).limit(lists.rows_to_read).to_list()
+    } else {
+      own = state.machines.all_with_key(it => it.driver, caller.by.id)
+      own.after(after).limit(lists.rows_to_read).to_list()
+    }
+
+    lists.page(rows, (id, machine) => answer(id, machine))
   })
 }

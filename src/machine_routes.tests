@@ -1,5 +1,5 @@
 import server/scenarios { anonymous, kill, start }
-import ./scene { caller, dan, m1, meg, outcome, whole, with_server }
+import ./scene { caller, dan, dee, m1, meg, outcome, whole, with_server }
 
 with scenarios
 
@@ -40,5 +40,65 @@ test "the caller, the route, the role and the body's size are checked in that or
     expect outcome(dan().post("/machines", long)) == "403 forbidden"
     expect outcome(meg().post("/machines", long)) == "413 too_large"
     expect outcome(meg().post("/machines", m1.pad_end(65_536))) == "201"
+  })
+}
+
+test "a machine is shown to managers and to its driver" {
+  with_server(() => {
+    created = meg().post("/machines", m1)
+    expect whole(meg().get("/machines/m1")) == "200 {created.body}"
+    expect whole(dan().get("/machines/m1")) == "200 {created.body}"
+    expect outcome(dee().get("/machines/m1")) == "403 forbidden"
+    expect outcome(dee().get("/machines/M1")) == "404 not_found"
+    expect outcome(caller("counter-cat").get("/machines/M1")) == "403 forbidden"
+    expect outcome(meg().call("GET", "/machines/M1", " ".repeat(65_537))) == "413 too_large"
+  })
+}
+
+test "an odd path names no machine, or no route" {
+  with_server(() => {
+    _ = meg().post("/machines", m1)
+    for id in ["a_b", "a".repeat(33), "%ff", "m1%2F", "%00"] {
+      expect outcome(meg().get("/machines/{id}")) == "404 not_found"
+      expect outcome(caller("counter-cat").get("/machines/{id}")) == "403 forbidden"
+    }
+
+    for path in ["/", "/machines/", "/machines/m1/", "//machines", "/Machines", "/%ff"] {
+      expect outcome(meg().get(path)) == "404 no_route"
+      expect outcome(anonymous().get(path)) == "401 unauthorized"
+    }
+  })
+}
+
+test "machines are listed 100 at a time, in byte order, and a driver gets only its own" {
+  with_server(() => {
+    expect whole(meg().get("/machines")) == `200 {"items":[],"next":null}`
+    for i in 0..100 { expect create_with("m1", "m{i.zero_pad(2)}") == "201" }
+    _ = meg().post("/machines", m1.replace("m1", "Z").replace("driver-dan", "driver-dee"))
+
+    first = meg().get("/machines")
+    expect first.int_at("items.size") == 100 and first.text_at("items.0.id") == "Z"
+    expect first.text_at("next") == "m98"
+    rest = meg().get("/machines?after=m98")
+    expect rest.int_at("items.size") == 1 and rest.json_at("next") == "null"
+    expect rest.json_at("items.0") == meg().get("/machines/m99").body
+
+    dans = dan().get("/machines")
+    expect dans.int_at("items.size") == 100 and dans.json_at("next") == "null"
+    expect dan().get("/machines?after=m5").text_at("items.0.id") == "m50"
+    expect dee().get("/machines").int_at("items.size") == 1
+    expect dee().get("/machines?after=Z").int_at("items.size") == 0
+  })
+}
+
+test "a list's query is checked, apart from unknown names" {
+  with_server(() => {
+    for query in ["after=", "after", "after=a_b", "after=%ff", "after=a&after=b"] {
+      expect outcome(meg().get("/machines?{query}")) == "400 bad_field"
+    }
+
+    for query in ["", "state=odd", "x=1&x=2", "x=%ff", "%zz=1"] {
+      expect outcome(meg().get("/machines?{query}")) == "200"
+    }
   })
 }

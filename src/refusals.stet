@@ -27,6 +27,11 @@ pub table Refusal | status: u16 {
 
 pub fn Refusal.error(self) -> error.Error { error.new(@status, code: "{self}") }
 
+// Runs `f`, and turns its refusal into the failure that the server library takes.
+pub inline fn as_error<R>(f: fn() -> R fails Refusal | error.Error) -> R fails error.Error {
+  f() catch Refusal(refusal) { fail refusal.error() }
+}
+
 // Answers every failure, including the server library's own.
 pub fn respond(_request: Request, failure: error.Error) -> Response {
   (status, word) = if refusal_for(failure) is some(refusal) {

@@ -19,6 +19,8 @@ MachineIndexes is store.Indexes<Text, Machine> {
 
 pub const database = saved_state.Database<State>.new()
 
+pub fn State.machine(self, id: Str) -> Machine { @machines.get(id) else fail Refusal.not_found }
+
 // The most rows that may be stored. Tests pass smaller ones.
 pub data Caps { machines: Size = 2000, machines_per_driver: Size = 500 }
 
