@@ -38,14 +38,13 @@ pub fn int(object: Node, name: Str) -> Int { valid(field(object, name).as_int())
 pub fn text(object: Node, name: Str) -> Text { copy valid(field(object, name).as_text()) }
 pub fn id(object: Node, name: Str) -> Id { valid(Id.of(text(object, name))) }
 
-// Reads a body's `slots`, passing each one's name and object to `read_slot`.
-pub fn slots<T: Owned>(body: Node, read_slot: fn(Id, Node) -> T fails error.Error) -> List<T> {
-  var names = Set<Id>(), all = List<T>()
+// Reads a body's `slots`, by name and in the order sent. `read_slot` is given each name and object.
+pub fn slots<T: Owned>(body: Node, read_slot: fn(Id, Node) -> T fails error.Error) -> Map<Id, T> {
+  var all = Map<Id, T>()
   for slot in valid(field(body, "slots").as_list()) {
     name = id(slot, "slot")
-    if names.has(name) { fail Refusal.bad_field.error() }
-    all.push(read_slot(name, slot))
-    names.add(name)
+    if all.has(name) { fail Refusal.bad_field.error() }
+    all[name] = read_slot(name, slot)
   }
 
   if not 1 <= all.size <= max_slots { fail Refusal.bad_field.error() }

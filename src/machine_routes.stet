@@ -1,6 +1,6 @@
 // The routes for machines.
 import json { Json }
-import server/http { Created, Request, Response }
+import server/http { Created, Later, Request, Response }
 import server/verbs { Verbs }
 import ./bodies { valid }
 import ./callers { Allowed, Managers, ManagersAndDrivers }
@@ -14,6 +14,8 @@ pub fn add_routes(edit router: http.Router<Text>) {
   router.write("POST /machines", create)
   router.read("GET /machines", list)
   router.read("GET /machines/:id", show)
+  router.write("POST /machines/:id/driver", assign)
+  router.write("POST /machines/:id/reset", reset)
 }
 
 data MachineAnswer {
@@ -43,12 +45,14 @@ fn create(caller: Allowed<Managers>, request: Request, body: http.Body) -> Respo
     driver: bodies.text(sent, "driver"),
     tolerance: valid(Tolerance.of(bodies.int(sent, "tolerance"))),
     cash_meter: valid(CashMeter.of(bodies.int(sent, "cashMeter"))),
-    slots: bodies.slots(sent, (name, slot) => Slot {
-      slot: name,
-      capacity: valid(Capacity.of(bodies.int(slot, "capacity"))),
-      stock: valid(Items.of(bodies.int(slot, "stock"))),
-      meter: valid(ItemMeter.of(bodies.int(slot, "meter"))),
-    }),
+    slots: bodies
+      .slots(sent, (name, slot) => Slot {
+        slot: name,
+        capacity: valid(Capacity.of(bodies.int(slot, "capacity"))),
+        stock: valid(Items.of(bodies.int(slot, "stock"))),
+        meter: valid(ItemMeter.of(bodies.int(slot, "meter"))),
+      })
+      .values(),
   }
 
   is_driver = callers.is_driver(machine.driver)
@@ -85,4 +89,35 @@ fn list(
 
     lists.page(rows, (id, machine) => answer(id, machine))
   })
+}
+
+// Here and in every POST, the path is read `Later` because a bad body is reported first.
+fn assign(
+  caller: Allowed<Managers>,
+  request: Request,
+  body: http.Body,
+  id: Later<Text>,
+) -> Response {
+  doc = bodies.parse(body, ["driver"])
+  driver = bodies.text(doc.root(), "driver")
+  is_driver = callers.is_driver(driver)
+  machine_id = id.read()
+  database.write(request, caller.by, (state, _) => as_error(() => {
+    http.json_of(200, answer(machine_id, state.assign(machine_id, driver, is_driver)))
+  }))
+}
+
+fn reset(
+  caller: Allowed<Managers>,
+  request: Request,
+  body: http.Body,
+  id: Later<Text>,
+) -> Response {
+  doc = bodies.parse(body, ["cashMeter", "slots"], slot_fields: ["slot", "meter"])
+  cash_meter = valid(CashMeter.of(bodies.int(doc.root(), "cashMeter")))
+  meters = bodies.slots(doc.root(), (_, slot) => valid(ItemMeter.of(bodies.int(slot, "meter"))))
+  machine_id = id.read()
+  database.write(request, caller.by, (state, _) => as_error(() => {
+    http.json_of(200, answer(machine_id, state.reset(machine_id, cash_meter, meters)))
+  }))
 }

@@ -1,5 +1,5 @@
 import server/scenarios { anonymous, kill, start }
-import ./scene { caller, dan, dee, m1, meg, outcome, whole, with_server }
+import ./scene { caller, dan, dee, m1, m2, meg, outcome, whole, with_server }
 
 with scenarios
 
@@ -100,5 +100,54 @@ test "a list's query is checked, apart from unknown names" {
     for query in ["", "state=odd", "x=1&x=2", "x=%ff", "%zz=1"] {
       expect outcome(meg().get("/machines?{query}")) == "200"
     }
+  })
+}
+
+test "reassignment moves access at once" {
+  with_server(() => {
+    created = meg().post("/machines", m1)
+    expect whole(meg().post("/machines/m1/driver", `{"driver":"driver-dan"}`))
+      == "200 {created.body}"
+
+    moved = meg().post("/machines/m1/driver", `{"driver":"driver-dee"}`)
+    expect whole(moved) == "200 " + created.body.replace("driver-dan", "driver-dee")
+    expect outcome(dan().get("/machines/m1")) == "403 forbidden"
+    expect dan().get("/machines").int_at("items.size") == 0
+    expect dee().get("/machines").json_at("items.0") == moved.body
+  })
+}
+
+test "a reassignment is refused for its body, then its machine, then its driver" {
+  with_server(() => {
+    _ = meg().post("/machines", m1)
+    for id in ["m9", "%ff"] {
+      expect outcome(meg().post("/machines/{id}/driver", `{}`)) == "400 missing_field"
+      expect outcome(meg().post("/machines/{id}/driver", `{"driver":"x"}`)) == "404 not_found"
+    }
+
+    expect outcome(meg().post("/machines/m1/driver", `{"driver":"x"}`)) == "422 unknown_driver"
+  })
+}
+
+test "a reset names each slot once, and changes only the readings" {
+  with_server(() => {
+    created = meg().post("/machines", m2)
+    a = `{"slot":"A","meter":99}`
+    b = `{"slot":"B","meter":700000}`
+    c = `{"slot":"C","meter":0}`
+    for slots in [a, "{a},{c}", "{a},{b},{c}"] {
+      body = `{"cashMeter":7,"slots":[` + slots + "]}"
+      expect outcome(meg().post("/machines/m2/reset", body)) == "422 slot_mismatch"
+    }
+
+    expect meg().get("/machines/m2").body == created.body
+    reset = meg().post("/machines/m2/reset", `{"cashMeter":70000000,"slots":[` + "{a},{b}]}")
+    expect whole(reset)
+      == "200 "
+        + created.body
+          .replace(`"cashMeter":0`, `"cashMeter":70000000`)
+          .replace(`"meter":0`, `"meter":700000`)
+          .replace(`"meter":100`, `"meter":99`)
+    expect meg().get("/machines/m2").body == reset.body
   })
 }

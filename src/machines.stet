@@ -1,5 +1,6 @@
 // A machine, as it is now.
 import json { Json }
+import ./refusals { Refusal }
 import ./values { Capacity, CashMeter, Id, ItemMeter, Items, Tolerance }
 
 pub data Slot is Json { slot: Id, capacity: Capacity, stock: Items, meter: ItemMeter }
@@ -10,4 +11,20 @@ pub data Machine {
   cash_meter: CashMeter,
   slots: List<Slot>,  // in the order given at creation
   seq: Size = 0,      // the number of its last visit
+}
+
+// Returns `sent` in the order of the machine's slots, or none unless it names each exactly once
+// (R3).
+pub fn Machine.in_slot_order<T: Copy + Owned>(self, sent: Map<Id, T>) -> List<T>? {
+  if sent.size != @slots.size { return none }
+  var ordered = List<T>()
+  for slot in @slots { ordered.push(try sent.get(slot.slot)) }
+  ordered
+}
+
+// Replaces the readings, with no check on their advance (R7).
+pub fn Machine.reset(edit self, cash_meter: CashMeter, meters: Map<Id, ItemMeter>) {
+  ordered = @in_slot_order(meters) else fail Refusal.slot_mismatch
+  for at, meter in ordered { @slots[at].meter = meter }
+  @cash_meter = cash_meter
 }

@@ -33,6 +33,10 @@ pub fn outcome(reply: Reply) -> Text {
   "{reply.status()} {word}"
 }
 
+// A machine with two slots, which aren't in the order of their names.
+pub const m2 = `{"id":"m2","driver":"driver-dan","tolerance":0,"cashMeter":0,"slots":[`
+  + `{"slot":"B","capacity":10,"stock":5,"meter":0},{"slot":"A","capacity":8,"stock":8,"meter":100}]}`
+
 // The machine of the spec's first example.
 pub const m1 = `{"id":"m1","driver":"driver-dan","tolerance":10,"cashMeter":99999900,`
   + `"slots":[{"slot":"A1","capacity":20,"stock":10,"meter":999998}]}`

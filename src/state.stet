@@ -3,7 +3,7 @@ import server/saved_state { Tx }
 import server/store
 import ./machines { Machine }
 import ./refusals { Refusal }
-import ./values { Id }
+import ./values { CashMeter, Id, ItemMeter }
 
 pub type State {
   pub readonly machines: store.Table<Text, Machine, store.InMemory, MachineIndexes> = store.Table(),
@@ -40,6 +40,34 @@ pub fn State.add_machine(
   }
 
   @machines.insert(id, machine)
+}
+
+pub fn State.assign(
+  edit self,
+  id: Str,
+  driver: Str,
+  is_driver: Bool,
+  caps: Caps = Caps {},
+) -> Machine {
+  var machine = @machine(id)
+  if not is_driver { fail Refusal.unknown_driver }
+  if machine.driver == driver { return machine }
+  if @has_full_route(driver, caps) { fail Refusal.limit }
+  machine.driver = driver
+  @machines.put(id, machine)
+  machine
+}
+
+pub fn State.reset(
+  edit self,
+  id: Str,
+  cash_meter: CashMeter,
+  meters: Map<Id, ItemMeter>,
+) -> Machine {
+  var machine = @machine(id)
+  machine.reset(cash_meter, meters)
+  @machines.put(id, machine)
+  machine
 }
 
 fn State.has_full_route(self, driver: Str, caps: Caps) -> Bool {
