@@ -41,7 +41,7 @@ fn create(caller: Allowed<Managers>, request: Request, body: http.Body) -> Respo
 
   sent = doc.root()
   id = bodies.id(sent, "id")
-  machine = Machine {
+  machine = Machine.new(
     driver: bodies.text(sent, "driver"),
     tolerance: valid(Tolerance.of(bodies.int(sent, "tolerance"))),
     cash_meter: valid(CashMeter.of(bodies.int(sent, "cashMeter"))),
@@ -53,7 +53,7 @@ fn create(caller: Allowed<Managers>, request: Request, body: http.Body) -> Respo
         meter: valid(ItemMeter.of(bodies.int(slot, "meter"))),
       })
       .values(),
-  }
+  )
 
   is_driver = callers.is_driver(machine.driver)
   database.write(request, caller.by, (state, _) => as_error(() => {

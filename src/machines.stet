@@ -1,9 +1,19 @@
 // A machine, as it is now.
 import json { Json }
+import ./cash { Cash }
 import ./refusals { Refusal }
 import ./values { Capacity, CashMeter, Id, ItemMeter, Items, Tolerance }
 
 pub data Slot is Json { slot: Id, capacity: Capacity, stock: Items, meter: ItemMeter }
+
+// Totals of items, over a machine's whole life.
+pub data Products {
+  opening: Int,
+  added: Int = 0,
+  removed: Int = 0,
+  sold: Int = 0,
+  missing: Int = 0,
+}
 
 pub data Machine {
   driver: Text,
@@ -11,6 +21,18 @@ pub data Machine {
   cash_meter: CashMeter,
   slots: List<Slot>,  // in the order given at creation
   seq: Size = 0,      // the number of its last visit
+  products: Products,
+  cash: Cash = Cash {},
+}
+
+pub fn Machine.new(
+  driver: Str,
+  tolerance: Tolerance,
+  cash_meter: CashMeter,
+  slots: [Slot],
+) -> Machine {
+  products = Products { opening: slots.sum(slot => slot.stock) }
+  Machine { driver, tolerance, cash_meter, slots, products }
 }
 
 // Returns `sent` in the order of the machine's slots, or none unless it names each exactly once

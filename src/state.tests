@@ -2,7 +2,7 @@ import ./machines { Slot }
 
 fn machine_of(driver: Str) -> Machine {
   slot = Slot { slot: "A", capacity: 10, stock: 5, meter: 0 }
-  Machine { driver, tolerance: 0, cash_meter: 0, slots: [slot] }
+  Machine.new(driver, tolerance: 0, cash_meter: 0, slots: [slot])
 }
 
 test "machines are capped in all and for each driver" {

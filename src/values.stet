@@ -12,6 +12,7 @@ pub type ItemMeter = Int where 0 <= it < item_wrap
 pub type CashMeter = Int where 0 <= it < cash_wrap
 pub type Capacity = Int where 1 <= it <= 1000
 pub type Items = Int where 0 <= it <= 1000
+pub type Seq = Int where 1 <= it <= 1_000_000
 pub type Tolerance = Int where 0 <= it <= 10_000
 
 pub const max_slots = 100

@@ -1,0 +1,62 @@
+// A driver's visit to a machine (R3 to R6).
+import ./machines { Machine }
+import ./meters
+import ./refusals { Refusal }
+import ./slots { Outcome, Refill }
+import ./values { CashMeter, Id, Seq, cash_wrap, item_wrap }
+
+// What a driver sends.
+pub data Submission { seq: Seq, cash_meter: CashMeter, seal: Id?, refills: Map<Id, Refill> }
+
+pub data Line { refill: Refill, outcome: Outcome }
+
+pub data Visit {
+  driver: Text,
+  cash_meter: CashMeter,
+  seal: Id?,
+  metered: Int,
+  lines: List<Line>,  // in the order of the machine's slots, which has their names
+}
+
+// Works out what a submission comes to, or refuses it.
+pub fn assess(machine: Machine, sent: Submission) -> Visit {
+  refills = machine.in_slot_order(sent.refills) else fail Refusal.slot_mismatch
+
+  // A misread meter is reported before bad stock, whichever slot has it.
+  metered =
+    meters.advance(machine.cash_meter, sent.cash_meter, cash_wrap) else fail Refusal.bad_meter
+  for at, slot in machine.slots {
+    if meters.advance(slot.meter, refills[at].meter, item_wrap) is none { fail Refusal.bad_meter }
+  }
+
+  var lines = List<Line>()
+  for at, slot in machine.slots {
+    outcome = slots.reconcile(slot.capacity, slot.stock, slot.meter, refills[at])
+    lines.push(Line { refill: refills[at], outcome })
+  }
+
+  Visit { driver: machine.driver, cash_meter: sent.cash_meter, seal: sent.seal, metered, lines }
+}
+
+// Makes the visit's readings and stocks the machine's, and returns how much cash was bagged.
+pub fn Visit.apply_to(self, edit machine: Machine) -> Int {
+  for at, line in @lines {
+    machine.slots[at].meter = line.refill.meter
+    machine.slots[at].stock = line.outcome.stock
+    machine.products.added += line.refill.added
+    machine.products.removed += line.refill.removed
+    machine.products.sold += line.outcome.sold
+    machine.products.missing += line.outcome.missing
+  }
+
+  machine.seq += 1
+  machine.cash_meter = @cash_meter
+  machine.cash.collect(@metered, has_seal: @seal is not none)
+}
+
+// Whether `sent` repeats this visit to the machine, with its slots in any order.
+pub fn Visit.is_repeated_by(self, sent: Submission, machine: Machine) -> Bool {
+  sent.cash_meter == @cash_meter
+    and sent.seal == @seal
+    and machine.in_slot_order(sent.refills) == some(@lines.map(line => line.refill))
+}

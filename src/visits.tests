@@ -1,0 +1,52 @@
+import ./cash { Cash }
+import ./machines { Products, Slot }
+
+fn two_slots() -> Machine {
+  Machine.new("dan", 0, 99_999_900, [
+    Slot { slot: "B", capacity: 10, stock: 5, meter: 0 },
+    Slot { slot: "A", capacity: 8, stock: 8, meter: 100 },
+  ])
+}
+
+const refill_a = Refill { meter: 103, found: 4, removed: 1, added: 2 }
+const refill_b = Refill { meter: 1, found: 6, removed: 0, added: 4 }
+
+fn submission(refills: [(Id, Refill)]) -> Submission {
+  Submission { seq: 1, cash_meter: 500, seal: "S1", refills: Map.of_pairs(refills) }
+}
+
+test "a visit's readings and stocks become the machine's, and are added to its totals" {
+  var machine = two_slots()
+  visit = assess(machine, submission([("A", refill_a), ("B", refill_b)]))
+  expect visit.apply_to(edit machine) == 600
+  expect machine.slots.map(slot => (Int(slot.meter), Int(slot.stock))) == [(1, 10), (103, 5)]
+  expect machine.seq == 1 and machine.cash_meter == 500
+  expect machine.products == Products { opening: 13, added: 6, removed: 1, sold: 4, missing: -1 }
+  expect machine.cash == Cash { metered: 600, open: 600 }
+}
+
+test "the slots are checked, then every meter, and then the stock" {
+  overfull = Refill { ..refill_b, added: 5 }
+  misread = Refill { ..refill_a, meter: 99 }
+  expect assess(two_slots(), submission([("A", misread)])) fails Refusal.slot_mismatch
+  expect assess(two_slots(), submission([("B", overfull), ("A", misread)])) fails Refusal.bad_meter
+
+  sent = submission([("B", overfull), ("A", refill_a)])
+  expect assess(two_slots(), Submission { ..sent, cash_meter: 49_999_900 }) fails Refusal.bad_meter
+  expect assess(two_slots(), Submission { ..sent, cash_meter: 49_999_899 }) fails Refusal.bad_stock
+}
+
+test "a repeat has the same fields, with its slots in any order" {
+  sent = submission([("A", refill_a), ("B", refill_b)])
+  visit = assess(two_slots(), sent)
+  expect visit.is_repeated_by(submission([("B", refill_b), ("A", refill_a)]), two_slots())
+  for other in [
+    Submission { ..sent, seal: none },
+    Submission { ..sent, cash_meter: 501 },
+    submission([("A", refill_b), ("B", refill_a)]),
+    submission([("A", refill_a)]),
+    submission([("A", refill_a), ("B", refill_b), ("C", refill_b)]),
+  ] {
+    expect not visit.is_repeated_by(other, two_slots())
+  }
+}
