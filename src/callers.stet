@@ -48,6 +48,9 @@ pub trait Audience { const roles: List<Role> }
 pub type Managers {}
 pub Managers is Audience { roles = [:manager] }
 
+pub type Drivers {}
+pub Drivers is Audience { roles = [:driver] }
+
 pub type ManagersAndDrivers {}
 pub ManagersAndDrivers is Audience { roles = [:manager, :driver] }
 

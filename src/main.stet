@@ -6,16 +6,19 @@ import system
 import server/config
 import server/http
 import server/saved_state
+import server/saved_state_disk
 import ./callers
 import ./machine_routes
 import ./refusals
 import ./state { database }
+import ./visit_routes
 
 const host = "127.0.0.1"
 
 fn add_routes(edit router: http.Router<Text>) {
   router.ignore_idempotency_keys()  // The spec has its own rule for retries.
   machine_routes.add_routes(edit router)
+  visit_routes.add_routes(edit router)
 }
 
 fn main() {
@@ -26,7 +29,7 @@ fn main() {
 
   // Check the settings first, since opening the data may upgrade it, and that can't be undone.
   http_config.validate(host)
-  with settings.Given = settings.give(tokens), saved_state.Store = database.open() {
+  with settings.Given = settings.give(tokens), saved_state.Store = saved_state_disk.open(database) {
     cores.each(config.core_count(port), _ => {
       http.serve(
         host,

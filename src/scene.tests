@@ -1,4 +1,5 @@
 // Helpers for the tests that run the real server on a simulated network and disk.
+import json
 import server/scenarios { Reply, TestClient, as_user }
 import ./main
 
@@ -40,3 +41,14 @@ pub const m2 = `{"id":"m2","driver":"driver-dan","tolerance":0,"cashMeter":0,"sl
 // The machine of the spec's first example.
 pub const m1 = `{"id":"m1","driver":"driver-dan","tolerance":10,"cashMeter":99999900,`
   + `"slots":[{"slot":"A1","capacity":20,"stock":10,"meter":999998}]}`
+
+// The visit of the spec's first two examples, whose bag expects 600.
+pub const m1_visit = `{"seq":1,"cashMeter":500,"seal":"S1",`
+  + `"slots":[{"slot":"A1","meter":2,"found":5,"removed":1,"added":12}]}`
+
+// Dan's visit to a machine like m1, which finds its slot as it was created.
+pub fn visit(machine: Str, seq: Int, cash_meter: Int, seal: Str?) -> Reply {
+  body = json.object().put("seq", seq).put("cashMeter", cash_meter).opt_text("seal", seal)
+  slots = `,"slots":[{"slot":"A1","meter":999998,"found":10,"removed":0,"added":0}]}`
+  dan().post("/machines/{machine}/visits", body.finish().trim_suffix("}") + slots)
+}

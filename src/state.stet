@@ -1,12 +1,18 @@
 // The stored data, the changes that can be made to it, and the rules that they all have to keep.
 import server/saved_state { Tx }
 import server/store
+import ./bags { Bag }
 import ./machines { Machine }
 import ./refusals { Refusal }
 import ./values { CashMeter, Id, ItemMeter }
+import ./visits { Submission, Visit }
 
+// Visits and bags are on disk, since at their caps they take several gigabytes.
 pub type State {
   pub readonly machines: store.Table<Text, Machine, store.InMemory, MachineIndexes> = store.Table(),
+  // by machine and seq
+  pub readonly visits: store.Table<(Text, Int), Visit, store.OnDisk> = store.Table(),
+  pub readonly bags: store.Table<Text, Bag, store.OnDisk> = store.Table(),  // by seal
 }
 
 pub State is store.Tables
@@ -22,7 +28,12 @@ pub const database = saved_state.Database<State>.new()
 pub fn State.machine(self, id: Str) -> Machine { @machines.get(id) else fail Refusal.not_found }
 
 // The most rows that may be stored. Tests pass smaller ones.
-pub data Caps { machines: Size = 2000, machines_per_driver: Size = 500 }
+pub data Caps {
+  machines: Size = 2000,
+  machines_per_driver: Size = 500,
+  visits: Size = 500_000,
+  visits_per_machine: Size = 10_000,
+}
 
 // `is_driver` says whether the machine's driver is a caller with that role.
 pub fn State.add_machine(
@@ -74,13 +85,41 @@ fn State.has_full_route(self, driver: Str, caps: Caps) -> Bool {
   @machines.count_by(it => it.driver, driver) >= caps.machines_per_driver
 }
 
+// Returns the stored visit, if `sent` is a retry of it (R4).
+pub fn State.visit_repeated_by(self, id: Str, sent: Submission) -> Visit? {
+  stored = try @visits.get((id, sent.seq))
+  if stored.is_repeated_by(sent, @machine(id)) { stored } else { none }
+}
+
+// Stores a new visit, along with its bag if it has a seal.
+pub fn State.add_visit(edit self, id: Str, sent: Submission, caps: Caps = Caps {}) -> Visit {
+  var machine = @machine(id)
+  if sent.seq != machine.seq + 1 { fail Refusal.bad_seq }
+  if sent.seal is some(seal) and @bags.has(seal) { fail Refusal.seal_used }
+  visit = visits.assess(machine, sent)
+  if sent.seq > caps.visits_per_machine or @visits.size() >= caps.visits { fail Refusal.limit }
+
+  bagged = visit.apply_to(edit machine)
+  @machines.put(id, machine)
+  @visits.insert((id, sent.seq), visit)
+  if visit.seal is some(seal) {
+    @bags.insert(seal, Bag.new(seal, id, sent.seq, expected: bagged))
+  }
+
+  visit
+}
+
 pub State is saved_state.Stored {
   // This runs after every change. If a rule is broken, nothing is saved.
   fn rules(before: State, after: State, edit tx: Tx) {
-    State { machines } = after
+    State { machines, visits: _, bags: _ } = after
 
     machines_stay = machines.all_changes(before.machines, (_, _, machine) => machine is not none)
     kept_machines = tx.keeps_rule("a machine is never deleted", machines_stay)
     proved require kept_machines
+
+    visits_stay = after.visits.all_old_rows(before.visits, _ => false)
+    kept_visits = tx.keeps_rule("a visit is never changed or deleted", visits_stay)
+    proved require kept_visits
   }
 }
