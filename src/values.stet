@@ -14,5 +14,7 @@ pub type Capacity = Int where 1 <= it <= 1000
 pub type Items = Int where 0 <= it <= 1000
 pub type Seq = Int where 1 <= it <= 1_000_000
 pub type Tolerance = Int where 0 <= it <= 10_000
+pub type Amount = Int where 0 <= it <= 100_000_000
+pub type Note = Text where 1 <= it.char_count() <= 500
 
 pub const max_slots = 100
