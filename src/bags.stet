@@ -37,7 +37,9 @@ pub fn Bag.new(seal: Id, machine: Str, seq: Int, expected: Size) -> Bag {
 
 pub fn Bag.is_closed(self) -> Bool { @state is :balanced | :settled }
 
-fn Bag.is_counted_by(self, counter: Str) -> Bool { @counts.any(count => count.counter == counter) }
+pub fn Bag.is_counted_by(self, counter: Str) -> Bool {
+  @counts.any(count => count.counter == counter)
+}
 
 // The count function of P3. It fails if the count is refused, and otherwise edits the bag.
 pub fn Bag.count(edit self, tolerance: Tolerance, counter: Str, counted: Coins) {

@@ -54,6 +54,9 @@ pub Drivers is Audience { roles = [:driver] }
 pub type ManagersAndDrivers {}
 pub ManagersAndDrivers is Audience { roles = [:manager, :driver] }
 
+pub type ManagersAndCounters {}
+pub ManagersAndCounters is Audience { roles = [:manager, :counter] }
+
 // A caller whose role is in the audience. Every handler takes one.
 pub check Allowed<A> { pub readonly by: SignedIn<Text>, pub readonly role: Role }
 

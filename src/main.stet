@@ -7,6 +7,7 @@ import server/config
 import server/http
 import server/saved_state
 import server/saved_state_disk
+import ./bag_routes
 import ./callers
 import ./machine_routes
 import ./refusals
@@ -19,6 +20,7 @@ fn add_routes(edit router: http.Router<Text>) {
   router.ignore_idempotency_keys()  // The spec has its own rule for retries.
   machine_routes.add_routes(edit router)
   visit_routes.add_routes(edit router)
+  bag_routes.add_routes(edit router)
 }
 
 fn main() {

@@ -22,6 +22,7 @@ pub fn caller(name: Str) -> TestClient {
 pub fn meg() -> TestClient { caller("manager-meg") }
 pub fn dan() -> TestClient { caller("driver-dan") }
 pub fn dee() -> TestClient { caller("driver-dee") }
+pub fn cat() -> TestClient { caller("counter-cat") }
 
 // The status and body of a reply, as in `201 {"id":…}`.
 pub fn whole(reply: Reply) -> Text { "{reply.status()} {reply.body}" }

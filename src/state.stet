@@ -12,7 +12,7 @@ pub type State {
   pub readonly machines: store.Table<Text, Machine, store.InMemory, MachineIndexes> = store.Table(),
   // by machine and seq
   pub readonly visits: store.Table<(Text, Int), Visit, store.OnDisk> = store.Table(),
-  pub readonly bags: store.Table<Text, Bag, store.OnDisk> = store.Table(),  // by seal
+  pub readonly bags: store.Table<Text, Bag, store.OnDisk, BagIndexes> = store.Table(),  // by seal
 }
 
 pub State is store.Tables
@@ -23,9 +23,16 @@ MachineIndexes is store.Indexes<Text, Machine> {
   fn add_keys(edit self, _id: Text, machine: Machine) { @driver.add(machine.driver) }
 }
 
+pub data BagIndexes { state: store.Index<Text> }
+
+BagIndexes is store.Indexes<Text, Bag> {
+  fn add_keys(edit self, _seal: Text, bag: Bag) { @state.add(bag.state.name) }
+}
+
 pub const database = saved_state.Database<State>.new()
 
 pub fn State.machine(self, id: Str) -> Machine { @machines.get(id) else fail Refusal.not_found }
+pub fn State.bag(self, seal: Str) -> Bag { @bags.get(seal) else fail Refusal.not_found }
 
 // The most rows that may be stored. Tests pass smaller ones.
 pub data Caps {
