@@ -21,3 +21,7 @@
    they are, and a visit is never parted from its bag.
 6. Callers do only what their role allows, and a driver reaches only the machines that are theirs
    now.
+
+## Other rules
+- A string field with half a surrogate pair, such as `"\ud800"`, is `bad_field`.
+- A visit's number in a path is written plainly, so `/visits/01` is `not_found`.

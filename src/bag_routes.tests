@@ -1,5 +1,5 @@
-import server/scenarios
-import ./scene { cat, dan, m1, m1_visit, meg, outcome, visit, whole, with_server }
+import server/scenarios { Reply, TestClient }
+import ./scene { caller, cat, col, dan, m1, m1_visit, meg, outcome, visit, whole, with_server }
 
 with scenarios
 
@@ -47,5 +47,89 @@ test "bags are listed 100 at a time, in byte order, with or without a filter" {
     for query in ["state=", "state=open", "state=Sealed", "state=0", "after=", "after=a.b"] {
       expect outcome(cat().get("/bags?{query}")) == "400 bad_field"
     }
+  })
+}
+
+fn count_as(counter: TestClient, sent: Str) -> Reply {
+  counter.post("/bags/S1/counts", `{"coins":` + sent + "}")
+}
+
+fn settle_with(amount: Str, note: Str) -> Reply {
+  meg().post("/bags/S1/settle", `{"amount":` + amount + `,"note":"` + note + `"}`)
+}
+
+test "a recount balances the bag, which its two counters then see, and no other" {
+  with_bag(() => {
+    expect whole(count_as(cat(), `{"25":22}`)) == "201 {hidden("recount")}"
+    expect cat().get("/bags?state=recount").json_at("items.0") == hidden("recount")
+    expect outcome(count_as(cat(), `{"25":24}`)) == "409 already_counted"
+
+    all = `{"seal":"S1","state":"balanced","machine":"m1","seq":1,"expected":600,"counts":[`
+      + `{"counter":"counter-cat","coins":{"25":22},"total":550},`
+      + `{"counter":"counter-col","coins":{"100":5,"1":0,"25":3,"10":2},"total":595}],`
+      + `"accepted":595,"variance":-5,"note":null}`
+    expect whole(count_as(col(), `{"100":5,"1":0,"25":3,"10":2}`)) == "201 {all}"
+    expect cat().get("/bags/S1").body == all
+    expect cat().get("/bags?state=balanced").json_at("items.0") == all
+    expect cat().get("/bags?state=recount").int_at("items.size") == 0
+    expect caller("counter-cy").get("/bags/S1").body == hidden("balanced")
+
+    expect outcome(count_as(cat(), `{}`)) == "409 wrong_state"
+    expect outcome(settle_with("600", "late")) == "409 wrong_state"
+  })
+}
+
+test "a disputed bag stays hidden from its counters until a manager settles it" {
+  with_bag(() => {
+    _ = count_as(cat(), `{}`)
+    expect whole(count_as(col(), `{"1":611}`)) == "201 {hidden("disputed")}"
+    expect outcome(count_as(caller("counter-cy"), `{"1":600}`)) == "409 wrong_state"
+
+    settled = settle_with("611", "A stuck coin")
+    expect settled.status() == 200 and settled.text_at("state") == "settled"
+    expect settled.int_at("variance") == 11 and settled.text_at("note") == "A stuck coin"
+    expect settled.json_at("counts.0") == `{"counter":"counter-cat","coins":{},"total":0}`
+    expect col().get("/bags/S1").body == settled.body
+    expect outcome(settle_with("611", "A stuck coin")) == "409 wrong_state"
+  })
+}
+
+test "coins are the nine values, each once, up to 100,000 of each" {
+  with_bag(() => {
+    for sent in [
+      "null",
+      "[]",
+      `{"3":1}`,
+      `{"05":1}`,
+      `{"+5":1}`,
+      `{"":1}`,
+      `{"5":-1}`,
+      `{"5":100001}`,
+      `{"5":1.0}`,
+      `{"5":"1"}`,
+      `{"5":null}`,
+      `{"5":1,"5":1}`,
+    ] {
+      expect outcome(count_as(cat(), sent)) == "400 bad_field"
+    }
+
+    expect outcome(cat().post("/bags/S9/counts", `{}`)) == "400 missing_field"
+    expect outcome(cat().post("/bags/S9/counts", `{"coins":{}}`)) == "404 not_found"
+
+    most = [1, 2, 5, 10, 20, 25, 50, 100, 200].map(value => `"` + "{value}" + `":100000`)
+    expect count_as(cat(), `{` + most.join(",") + "}").status() == 201
+    expect meg().get("/bags/S1").int_at("counts.0.total") == 41_300_000
+  })
+}
+
+test "a note has 1 to 500 code points, and an amount is up to 100,000,000" {
+  with_bag(() => {
+    for (amount, note) in [("-1", "x"), ("100000001", "x"), ("0", ""), ("0", `\ud800`)] {
+      expect outcome(settle_with(amount, note)) == "400 bad_field"
+    }
+
+    expect outcome(settle_with("0", "x".repeat(501))) == "400 bad_field"
+    settled = settle_with("100000000", `\ud83e\ude99`.repeat(499) + `\u0000`)
+    expect settled.status() == 200 and settled.text_at("note").char_count() == 500
   })
 }

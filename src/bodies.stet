@@ -35,7 +35,15 @@ pub fn field(object: Node, name: Str) -> Node {
 }
 
 pub fn int(object: Node, name: Str) -> Int { valid(field(object, name).as_int()) }
-pub fn text(object: Node, name: Str) -> Text { copy valid(field(object, name).as_text()) }
+
+pub fn text(object: Node, name: Str) -> Text {
+  value = field(object, name)
+
+  // Half a surrogate pair has no UTF-8, and would silently become U+FFFD.
+  if json.has_lone_surrogate(value.json()) { fail Refusal.bad_field.error() }
+  copy valid(value.as_text())
+}
+
 pub fn id(object: Node, name: Str) -> Id { valid(Id.of(text(object, name))) }
 
 // Reads a body's `slots`, by name and in the order sent. `read_slot` is given each name and object.

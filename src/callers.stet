@@ -51,6 +51,9 @@ pub Managers is Audience { roles = [:manager] }
 pub type Drivers {}
 pub Drivers is Audience { roles = [:driver] }
 
+pub type Counters {}
+pub Counters is Audience { roles = [:counter] }
+
 pub type ManagersAndDrivers {}
 pub ManagersAndDrivers is Audience { roles = [:manager, :driver] }
 

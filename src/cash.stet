@@ -34,6 +34,13 @@ pub fn Cash.collect(edit self, metered: Int, has_seal: Bool) -> Int {
   bagging.bagged
 }
 
+// Books the closing of an open bag.
+pub fn Cash.close_bag(edit self, expected: Int, accepted: Int) {
+  @open -= expected
+  @accepted += accepted
+  @variance += accepted - expected
+}
+
 test "cash that stays in the machine goes into the next bag" {
   var cash = Cash {}
   expect cash.collect(300, has_seal: false) == 0 and cash.unbagged == 300

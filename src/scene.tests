@@ -23,6 +23,7 @@ pub fn meg() -> TestClient { caller("manager-meg") }
 pub fn dan() -> TestClient { caller("driver-dan") }
 pub fn dee() -> TestClient { caller("driver-dee") }
 pub fn cat() -> TestClient { caller("counter-cat") }
+pub fn col() -> TestClient { caller("counter-col") }
 
 // The status and body of a reply, as in `201 {"id":…}`.
 pub fn whole(reply: Reply) -> Text { "{reply.status()} {reply.body}" }

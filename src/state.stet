@@ -2,9 +2,10 @@
 import server/saved_state { Tx }
 import server/store
 import ./bags { Bag }
+import ./coins { Coins }
 import ./machines { Machine }
 import ./refusals { Refusal }
-import ./values { CashMeter, Id, ItemMeter }
+import ./values { Amount, CashMeter, Id, ItemMeter, Note }
 import ./visits { Submission, Visit }
 
 // Visits and bags are on disk, since at their caps they take several gigabytes.
@@ -114,6 +115,33 @@ pub fn State.add_visit(edit self, id: Str, sent: Submission, caps: Caps = Caps {
   }
 
   visit
+}
+
+pub fn State.count_bag(edit self, seal: Str, counter: Str, coins: Coins) -> Bag {
+  var bag = @bag(seal)
+  bag.count(@machine_of(bag).tolerance, counter, coins)
+  @replace_open_bag(seal, bag)
+  bag
+}
+
+pub fn State.settle_bag(edit self, seal: Str, amount: Amount, note: Note) -> Bag {
+  var bag = @bag(seal)
+  bag.settle(amount, note)
+  @replace_open_bag(seal, bag)
+  bag
+}
+
+// Stores a bag that was open, and books it in its machine's totals if it has now closed.
+fn State.replace_open_bag(edit self, seal: Str, bag: Bag) {
+  @bags.put(seal, bag)
+  accepted = bag.accepted else return
+  var machine = @machine_of(bag)
+  machine.cash.close_bag(bag.expected, accepted)
+  @machines.put(bag.machine, machine)
+}
+
+fn State.machine_of(self, bag: Bag) -> Machine {
+  @machines.get(bag.machine) else panic("a bag's machine is never deleted")
 }
 
 pub State is saved_state.Stored {

@@ -18,3 +18,10 @@ pub type Amount = Int where 0 <= it <= 100_000_000
 pub type Note = Text where 1 <= it.char_count() <= 500
 
 pub const max_slots = 100
+
+// Reads a number that's a name, as in a path or a key. It has one spelling, so "01" and "+1" are
+// none.
+pub fn number_named(name: Str) -> Int? {
+  number = try name.to_int()
+  if "{number}" == name { number } else { none }
+}

@@ -95,12 +95,8 @@ fn submit(
 fn show(caller: Allowed<ManagersAndDrivers>, request: Request, id: Str, seq: Str) -> VisitAnswer {
   database.read(request, state => as_error(() => {
     machine = state.machine(id)
-
-    // A visit has one path, so "01" and "+1" name none.
-    number = seq.to_int() else fail Refusal.not_found
-    if "{number}" != seq { fail Refusal.not_found }
+    number = values.number_named(seq) else fail Refusal.not_found
     visit = state.visits.get((id, number)) else fail Refusal.not_found
-
     caller.check_reaches(machine)
     answer(id, machine, number, visit)
   }))
