@@ -7,6 +7,7 @@ import ./callers { Allowed, Managers, ManagersAndDrivers }
 import ./lists { Page }
 import ./machines { Machine, Slot }
 import ./refusals { as_error }
+import ./reports { Report }
 import ./state { database }
 import ./values { Capacity, CashMeter, Id, ItemMeter, Items, Tolerance }
 
@@ -16,6 +17,7 @@ pub fn add_routes(edit router: http.Router<Text>) {
   router.read("GET /machines/:id", show)
   router.write("POST /machines/:id/driver", assign)
   router.write("POST /machines/:id/reset", reset)
+  router.read("GET /machines/:id/report", report)
 }
 
 data MachineAnswer {
@@ -120,4 +122,8 @@ fn reset(
   database.write(request, caller.by, (state, _) => as_error(() => {
     http.json_of(200, answer(machine_id, state.reset(machine_id, cash_meter, meters)))
   }))
+}
+
+fn report(_: Allowed<Managers>, request: Request, id: Str) -> Report {
+  database.read(request, state => as_error(() => reports.of(state.machine(id))))
 }

@@ -16,8 +16,10 @@ import ./visit_routes
 
 const host = "127.0.0.1"
 
+// The spec has its own rule for retries, so an idempotency-key header is ignored.
+const store_options = saved_state.Options { idempotency_key_ttl: 0s }
+
 fn add_routes(edit router: http.Router<Text>) {
-  router.ignore_idempotency_keys()  // The spec has its own rule for retries.
   machine_routes.add_routes(edit router)
   visit_routes.add_routes(edit router)
   bag_routes.add_routes(edit router)
@@ -31,7 +33,8 @@ fn main() {
 
   // Check the settings first, since opening the data may upgrade it, and that can't be undone.
   http_config.validate(host)
-  with settings.Given = settings.give(tokens), saved_state.Store = saved_state_disk.open(database) {
+  with settings.Given = settings.give(tokens),
+      saved_state.Store = saved_state_disk.open(database, store_options) {
     cores.each(config.core_count(port), _ => {
       http.serve(
         host,

@@ -1,0 +1,99 @@
+// The spec's examples, and who may call each route.
+import server/scenarios { anonymous, kill, start }
+import ./scene { caller, cat, col, dan, m1, m1_visit, meg, outcome, visit, with_server }
+
+with scenarios
+
+test "examples 1 and 2: a wrapped meter, a missing item and a recount" {
+  with_server(() => {
+    machine = meg().post("/machines", m1)
+    expect machine.status() == 201 and machine.int_at("seq") == 0
+
+    overfull = m1_visit.replace(`"added":12`, `"added":17`)
+    expect outcome(dan().post("/machines/m1/visits", overfull)) == "422 bad_stock"
+    booked = dan().post("/machines/m1/visits", m1_visit)
+    expect booked.status() == 201 and booked.int_at("metered") == 600
+    expect booked.json_at("slots.0")
+      == `{"slot":"A1","meter":2,"found":5,"removed":1,"added":12,"sold":4,"missing":1,"stock":16}`
+    retried = dan().post("/machines/m1/visits", m1_visit)
+    expect retried.status() == 200 and retried.body == booked.body
+
+    same_seal = `{"seq":2,"cashMeter":650,"seal":"S1",`
+      + `"slots":[{"slot":"A1","meter":3,"found":15,"removed":0,"added":0}]}`
+    expect outcome(dan().post("/machines/m1/visits", same_seal)) == "409 seal_used"
+
+    sealed = cat().get("/bags/S1")
+    expect sealed.text_at("state") == "sealed" and sealed.json_at("expected") == "null"
+    expect outcome(cat().get("/machines/m1/report")) == "403 forbidden"
+    first = cat().post("/bags/S1/counts", `{"coins":{"25":22}}`)
+    expect first.status() == 201 and first.text_at("state") == "recount"
+    expect ["expected", "counts", "variance"].all(name => first.json_at(name) == "null")
+
+    kill()
+    start([])
+    expect outcome(cat().post("/bags/S1/counts", `{"coins":{"25":24}}`)) == "409 already_counted"
+    second = col().post("/bags/S1/counts", `{"coins":{"100":5,"25":3,"10":2}}`)
+    expect second.status() == 201 and second.text_at("state") == "balanced"
+    expect second.int_at("accepted") == 595 and second.int_at("variance") == -5
+
+    expect meg().get("/machines/m1/report").body
+      == `{"products":{"opening":10,"added":12,"removed":1,"sold":4,"missing":1,"stock":16},`
+        + `"cash":{"metered":600,"unbagged":0,"open":0,"accepted":595,"variance":-5}}`
+  })
+}
+
+fn cash_of_m1() -> Text { meg().get("/machines/m1/report").json_at("cash") }
+
+test "example 3: cash stays in the machine, and then its bag is lost" {
+  with_server(() => {
+    _ = meg().post("/machines", m1)
+    expect visit("m1", 1, 200, none).int_at("metered") == 300
+    expect cash_of_m1() == `{"metered":300,"unbagged":300,"open":0,"accepted":0,"variance":0}`
+    expect visit("m1", 2, 400, "S1").int_at("metered") == 200
+    expect cash_of_m1() == `{"metered":500,"unbagged":0,"open":500,"accepted":0,"variance":0}`
+
+    settled = meg().post("/bags/S1/settle", `{"amount":0,"note":"lost"}`)
+    expect settled.int_at("expected") == 500 and settled.int_at("variance") == -500
+    expect cash_of_m1() == `{"metered":500,"unbagged":0,"open":0,"accepted":0,"variance":-500}`
+  })
+}
+
+const routes: List<(Text, Text, Text)> = [
+  ("POST", "/machines", "manager"),
+  ("GET", "/machines", "manager driver"),
+  ("GET", "/machines/x", "manager driver"),
+  ("POST", "/machines/x/driver", "manager"),
+  ("POST", "/machines/x/reset", "manager"),
+  ("POST", "/machines/x/visits", "driver"),
+  ("GET", "/machines/x/visits/1", "manager driver"),
+  ("GET", "/machines/x/report", "manager"),
+  ("GET", "/bags", "manager counter"),
+  ("GET", "/bags/x", "manager counter"),
+  ("POST", "/bags/x/counts", "counter"),
+  ("POST", "/bags/x/settle", "manager"),
+]
+
+// A body that's too long is the first thing refused after the role, so it shows who got past that.
+test "each route takes its own roles and no others" {
+  with_server(() => {
+    long = " ".repeat(65_537)
+    for (method, path, roles) in routes {
+      expect outcome(anonymous().call(method, path, long)) == "401 unauthorized"
+      for name in ["manager-meg", "driver-dan", "counter-cat", "guest-gus"] {
+        expected = if roles.contains(name.cut('-').0) { "413 too_large" } else { "403 forbidden" }
+        expect outcome(caller(name).call(method, path, long)) == expected
+      }
+    }
+  })
+}
+
+test "an idempotency key means nothing" {
+  with_server(() => {
+    keyed = meg().with_header("idempotency-key", "k1")
+    expect outcome(keyed.post("/machines", m1)) == "201"
+    expect outcome(keyed.post("/machines", m1)) == "409 exists"
+    expect outcome(keyed.post("/machines", m1.replace("m1", "m3"))) == "201"
+    odd = meg().with_header("idempotency-key", "a b".repeat(200))
+    expect outcome(odd.post("/machines", m1)) == "409 exists"
+  })
+}
