@@ -92,3 +92,11 @@ pub fn Bag.settle(edit self, amount: Amount, note: Note) {
   @accepted = amount
   @note = note
 }
+
+// Whether this bag may be stored in place of `earlier` (R10 and R11).
+pub fn Bag.may_follow(self, earlier: Bag) -> Bool {
+  if earlier.is_closed() { return self == earlier }
+  (@seal, @machine, @seq, @expected)
+      == (earlier.seal, earlier.machine, earlier.seq, earlier.expected)
+    and @counts.first_items(earlier.counts.size) == earlier.counts
+}

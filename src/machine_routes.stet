@@ -5,7 +5,7 @@ import server/verbs { Verbs }
 import ./bodies { valid }
 import ./callers { Allowed, Managers, ManagersAndDrivers }
 import ./lists { Page }
-import ./machines { Machine, Slot }
+import ./machines { Machine, Setup, Slot }
 import ./refusals { as_error }
 import ./reports { Report }
 import ./state { database }
@@ -43,7 +43,7 @@ fn create(caller: Allowed<Managers>, request: Request, body: http.Body) -> Respo
 
   sent = doc.root()
   id = bodies.id(sent, "id")
-  machine = Machine.new(
+  setup = Setup {
     driver: bodies.text(sent, "driver"),
     tolerance: valid(Tolerance.of(bodies.int(sent, "tolerance"))),
     cash_meter: valid(CashMeter.of(bodies.int(sent, "cashMeter"))),
@@ -55,12 +55,11 @@ fn create(caller: Allowed<Managers>, request: Request, body: http.Body) -> Respo
         meter: valid(ItemMeter.of(bodies.int(slot, "meter"))),
       })
       .values(),
-  )
+  }
 
-  is_driver = callers.is_driver(machine.driver)
+  is_driver = callers.is_driver(setup.driver)
   database.write(request, caller.by, (state, _) => as_error(() => {
-    state.add_machine(id, machine, is_driver)
-    Created(answer(id, machine)).respond()
+    Created(answer(id, state.add_machine(id, setup, is_driver))).respond()
   }))
 }
 

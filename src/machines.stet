@@ -25,12 +25,11 @@ pub data Machine {
   cash: Cash = Cash {},
 }
 
-pub fn Machine.new(
-  driver: Str,
-  tolerance: Tolerance,
-  cash_meter: CashMeter,
-  slots: [Slot],
-) -> Machine {
+// What a manager gives to create a machine.
+pub data Setup { driver: Text, tolerance: Tolerance, cash_meter: CashMeter, slots: List<Slot> }
+
+pub fn Machine.new(setup: Setup) -> Machine {
+  Setup { driver, tolerance, cash_meter, slots } = setup
   products = Products { opening: slots.sum(slot => slot.stock) }
   Machine { driver, tolerance, cash_meter, slots, products }
 }

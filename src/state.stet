@@ -2,8 +2,9 @@
 import server/saved_state { Tx }
 import server/store
 import ./bags { Bag }
+import ./cash { Cash }
 import ./coins { Coins }
-import ./machines { Machine }
+import ./machines { Machine, Products, Setup }
 import ./refusals { Refusal }
 import ./values { Amount, CashMeter, Id, ItemMeter, Note }
 import ./visits { Submission, Visit }
@@ -47,18 +48,17 @@ pub data Caps {
 pub fn State.add_machine(
   edit self,
   id: Id,
-  machine: Machine,
+  setup: Setup,
   is_driver: Bool,
   caps: Caps = Caps {},
-) {
+) -> Machine {
   if @machines.has(id) { fail Refusal.exists }
   if not is_driver { fail Refusal.unknown_driver }
-  if machine.slots.any(slot => slot.stock > slot.capacity) { fail Refusal.bad_stock }
-  if @machines.size() >= caps.machines or @has_full_route(machine.driver, caps) {
-    fail Refusal.limit
-  }
-
+  if setup.slots.any(slot => slot.stock > slot.capacity) { fail Refusal.bad_stock }
+  if @machines.size() >= caps.machines or @has_full_route(setup.driver, caps) { fail Refusal.limit }
+  machine = Machine.new(setup)
   @machines.insert(id, machine)
+  machine
 }
 
 pub fn State.assign(
@@ -147,14 +147,62 @@ fn State.machine_of(self, bag: Bag) -> Machine {
 pub State is saved_state.Stored {
   // This runs after every change. If a rule is broken, nothing is saved.
   fn rules(before: State, after: State, edit tx: Tx) {
-    State { machines, visits: _, bags: _ } = after
+    // A new table won't compile until it's listed here.
+    State { machines, visits: stored_visits, bags: stored_bags } = after
 
     machines_stay = machines.all_changes(before.machines, (_, _, machine) => machine is not none)
     kept_machines = tx.keeps_rule("a machine is never deleted", machines_stay)
     proved require kept_machines
 
-    visits_stay = after.visits.all_old_rows(before.visits, _ => false)
+    visits_stay = stored_visits.all_old_rows(before.visits, _ => false)
     kept_visits = tx.keeps_rule("a visit is never changed or deleted", visits_stay)
     proved require kept_visits
+
+    bags_stay = stored_bags.all_changes(before.bags, (_, old_bag, new_bag) => {
+      was = old_bag else return true
+      new_bag is some(bag) and bag.may_follow(was)
+    })
+
+    kept_bags = tx.keeps_rule("a bag keeps its counts, and never changes once closed", bags_stay)
+    proved require kept_bags
+
+    visits_have_bags = stored_visits.all_changes(before.visits, ((id, seq), _, visit) => {
+      seal = (visit else return true).seal else return true
+      not before.bags.has(seal)
+        and stored_bags.get(seal) is some(bag)
+        and bag.machine == id
+        and bag.seq == seq
+    })
+
+    kept_seals =
+      tx.keeps_rule("a visit's seal is new, and is stored with its bag", visits_have_bags)
+    proved require kept_seals
+
+    items_add_up = machines.all_changes(before.machines, (_, was, machine) => {
+      unaccounted_items(machine) == unaccounted_items(was)
+    })
+
+    kept_items = tx.keeps_rule("no item goes unaccounted for", items_add_up)
+    proved require kept_items
+
+    cents_add_up = machines.all_changes(before.machines, (_, was, machine) => {
+      unaccounted_cents(machine) == unaccounted_cents(was)
+    })
+
+    kept_cents = tx.keeps_rule("no cent goes unaccounted for", cents_add_up)
+    proved require kept_cents
   }
+}
+
+// The two equations of P5, as differences. Each is 0 before a machine exists, and never changes.
+fn unaccounted_items(stored: Machine?) -> Int {
+  machine = stored else return 0
+  Products { opening, added, removed, sold, missing } = machine.products
+  opening + added - removed - sold - missing - machine.slots.sum(slot => slot.stock)
+}
+
+fn unaccounted_cents(stored: Machine?) -> Int {
+  machine = stored else return 0
+  Cash { metered, unbagged, open, accepted, variance } = machine.cash
+  metered - (unbagged + open + accepted - variance)
 }

@@ -2,17 +2,17 @@ import ./machines { Slot }
 import ./slots { Refill }
 import ./values { Seq }
 
-fn machine_of(driver: Str) -> Machine {
+fn machine_of(driver: Str) -> Setup {
   slot = Slot { slot: "A", capacity: 10, stock: 5, meter: 0 }
-  Machine.new(driver, tolerance: 0, cash_meter: 0, slots: [slot])
+  Setup { driver, tolerance: 0, cash_meter: 0, slots: [slot] }
 }
 
 test "machines are capped in all and for each driver" {
   caps = Caps { machines: 3, machines_per_driver: 2 }
   var state = State {}
-  for id in [Id("a"), Id("b")] { state.add_machine(id, machine_of("dan"), true, caps) }
+  for id in [Id("a"), Id("b")] { _ = state.add_machine(id, machine_of("dan"), true, caps) }
   expect state.add_machine("c", machine_of("dan"), true, caps) fails Refusal.limit
-  state.add_machine("c", machine_of("dee"), true, caps)
+  _ = state.add_machine("c", machine_of("dee"), true, caps)
   expect state.add_machine("d", machine_of("dee"), true, caps) fails Refusal.limit
   expect state.add_machine("c", machine_of("dee"), true, caps) fails Refusal.exists
 
@@ -30,7 +30,7 @@ fn submission(seq: Seq, seal: Id? = none) -> Submission {
 test "visits are capped in all and for each machine, after every other check" {
   caps = Caps { visits: 3, visits_per_machine: 2 }
   var state = State {}
-  for id in [Id("a"), Id("b")] { state.add_machine(id, machine_of("dan"), true) }
+  for id in [Id("a"), Id("b")] { _ = state.add_machine(id, machine_of("dan"), true) }
   for seq in [Seq(1), Seq(2)] { _ = state.add_visit("a", submission(seq), caps) }
   expect state.add_visit("a", submission(3), caps) fails Refusal.limit
   _ = state.add_visit("b", submission(1), caps)
@@ -39,4 +39,53 @@ test "visits are capped in all and for each machine, after every other check" {
   misread = Submission { ..submission(2), cash_meter: 99 }
   expect state.add_visit("b", misread, caps) fails Refusal.bad_meter
   expect state.visit_repeated_by("a", submission(2)) is not none
+}
+
+// Machine a, whose one visit sealed S1, which has been counted once and is still open.
+fn with_counted_bag() -> State {
+  var state = State {}
+  _ = state.add_machine("a", machine_of("dan"), true)
+  _ = state.add_visit("a", submission(1, "S1"))
+  _ = state.count_bag("S1", "cat", [])
+  state
+}
+
+// Returns the rule that a change breaks, so that a rule which allows too much is noticed.
+fn rule_broken_by(before: State, change: fn(edit State)) -> Text {
+  var after = copy before, tx = saved_state.fake_tx("", Moment.epoch())
+  change(edit after)
+  saved_state.run_rules(before, after, edit tx)
+  "{tx.broken_rule else return "none"}"
+}
+
+test "the rules refuse a change that rewrites history" {
+  before = with_counted_bag()
+  expect rule_broken_by(before, state => { _ = state.settle_bag("S1", 0, "lost") }) == "none"
+  expect rule_broken_by(before, state => state.machines.remove("a")).contains("never deleted")
+  expect rule_broken_by(before, state => state.visits.remove(("a", 1))).contains("a visit is never")
+  expect rule_broken_by(before, state => state.bags.remove("S1")).contains("a bag keeps")
+  uncounted = Bag.new("S1", "a", 1, expected: 100)
+  expect rule_broken_by(before, state => state.bags.put("S1", uncounted)).contains("a bag keeps")
+
+  var closed = with_counted_bag(), other = with_counted_bag()
+  _ = closed.settle_bag("S1", 0, "lost")
+  resettled = other.settle_bag("S1", 100, "found")
+  expect rule_broken_by(closed, state => state.bags.put("S1", resettled)).contains("a bag keeps")
+}
+
+test "the rules refuse a visit without a new bag of its own" {
+  before = with_counted_bag()
+  for seal in [Id("S1"), Id("S2")] {
+    visit = visits.assess(before.machine("a"), submission(2, seal))
+    expect rule_broken_by(before, state => state.visits.insert(("a", 2), visit)).contains("seal")
+  }
+}
+
+test "the rules refuse a change that loses an item or a cent" {
+  before = with_counted_bag()
+  var short = before.machine("a"), robbed = before.machine("a")
+  short.slots[0].stock -= 1
+  robbed.cash.open -= 1
+  expect rule_broken_by(before, state => state.machines.put("a", short)).contains("no item")
+  expect rule_broken_by(before, state => state.machines.put("a", robbed)).contains("no cent")
 }

@@ -1,5 +1,5 @@
 // A driver's visit to a machine (R3 to R6).
-import ./machines { Machine }
+import ./machines { Machine, Slot }
 import ./meters
 import ./refusals { Refusal }
 import ./slots { Outcome, Refill }
@@ -18,8 +18,18 @@ pub data Visit {
   lines: List<Line>,  // in the order of the machine's slots, which has their names
 }
 
+spec fn accounts_for(line: Line, slot: Slot) -> Bool {
+  slot.stock + line.refill.added - line.refill.removed - line.outcome.sold - line.outcome.missing
+    == line.outcome.stock
+}
+
 // Works out what a submission comes to, or refuses it.
 pub fn assess(machine: Machine, sent: Submission) -> Visit {
+  claim if succeeds {
+    result.lines.size == machine.slots.size
+      and every at, line in result.lines { accounts_for(line, machine.slots[at]) }
+  }
+
   refills = machine.in_slot_order(sent.refills) else fail Refusal.slot_mismatch
 
   // A misread meter is reported before bad stock, whichever slot has it.
@@ -38,9 +48,27 @@ pub fn assess(machine: Machine, sent: Submission) -> Visit {
   Visit { driver: machine.driver, cash_meter: sent.cash_meter, seal: sent.seal, metered, lines }
 }
 
+spec fn unaccounted(machine: Machine) -> Int {
+  totals = machine.products
+  totals.opening
+    + totals.added
+    - totals.removed
+    - totals.sold
+    - totals.missing
+    - machine.slots.sum(slot => slot.stock)
+}
+
 // Makes the visit's readings and stocks the machine's, and returns how much cash was bagged.
 pub fn Visit.apply_to(self, edit machine: Machine) -> Int {
+  proved require @lines.size == machine.slots.size,
+    every at, line in @lines { accounts_for(line, machine.slots[at]) }
+  claim unaccounted(machine) == unaccounted(old machine)
+
   for at, line in @lines {
+    invariant unaccounted(machine) == unaccounted(old machine)
+    invariant machine.slots.size == @lines.size
+    invariant every later in at..@lines.size { machine.slots[later] == (old machine).slots[later] }
+
     machine.slots[at].meter = line.refill.meter
     machine.slots[at].stock = line.outcome.stock
     machine.products.added += line.refill.added

@@ -1,11 +1,16 @@
 import ./cash { Cash }
-import ./machines { Products, Slot }
+import ./machines { Products, Setup }
 
 fn two_slots() -> Machine {
-  Machine.new("dan", 0, 99_999_900, [
-    Slot { slot: "B", capacity: 10, stock: 5, meter: 0 },
-    Slot { slot: "A", capacity: 8, stock: 8, meter: 100 },
-  ])
+  Machine.new(Setup {
+    driver: "dan",
+    tolerance: 0,
+    cash_meter: 99_999_900,
+    slots: [
+      Slot { slot: "B", capacity: 10, stock: 5, meter: 0 },
+      Slot { slot: "A", capacity: 8, stock: 8, meter: 100 },
+    ],
+  })
 }
 
 const refill_a = Refill { meter: 103, found: 4, removed: 1, added: 2 }
