@@ -39,7 +39,7 @@ pub fn whole(bag: Bag) -> BagView {
     expected: bag.expected,
     counts: bag.counts.map(count => count_view(count)),
     accepted: bag.accepted,
-    variance: bag.accepted.map(accepted => accepted - bag.expected),
+    variance: bag.variance(),
     note: bag.note,
   }
 }

@@ -37,6 +37,8 @@ pub fn Bag.new(seal: Id, machine: Str, seq: Int, expected: Size) -> Bag {
 
 pub fn Bag.is_closed(self) -> Bool { @state is :balanced | :settled }
 
+pub fn Bag.variance(self) -> Int? { @accepted.map(accepted => accepted - @expected) }
+
 pub fn Bag.is_counted_by(self, counter: Str) -> Bool {
   @counts.any(count => count.counter == counter)
 }

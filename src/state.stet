@@ -191,7 +191,34 @@ pub State is saved_state.Stored {
 
     kept_cents = tx.keeps_rule("no cent goes unaccounted for", cents_add_up)
     proved require kept_cents
+
+    bags_add_up = after.totals_bags(
+      before,
+      bag => if bag.is_closed() { 0 } else { bag.expected },
+      cash => cash.open,
+    )
+      and after.totals_bags(before, bag => bag.accepted else 0, cash => cash.accepted)
+      and after.totals_bags(before, bag => bag.variance() else 0, cash => cash.variance)
+    kept_totals = tx.keeps_rule("a machine's totals are the sums of its bags", bags_add_up)
+    proved require kept_totals
   }
+}
+
+// Whether each machine's `total` has moved by as much as the `amount` of its bags.
+inline fn State.totals_bags(
+  self,
+  before: State,
+  amount: fn(Bag) -> Int,
+  total: fn(Cash) -> Int,
+) -> Bool {
+  @bags.totals_match(
+    before.bags,
+    key: bag => bag.machine,
+    amount: amount,
+    totals: @machines,
+    totals_before: before.machines,
+    total: machine => total(machine.cash),
+  )
 }
 
 // The two equations of P5, as differences. Each is 0 before a machine exists, and never changes.

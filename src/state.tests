@@ -89,3 +89,11 @@ test "the rules refuse a change that loses an item or a cent" {
   expect rule_broken_by(before, state => state.machines.put("a", short)).contains("no item")
   expect rule_broken_by(before, state => state.machines.put("a", robbed)).contains("no cent")
 }
+
+test "the rules refuse totals that balance but don't match the bags" {
+  before = with_counted_bag()
+  var written_off = before.machine("a")
+  written_off.cash.close_bag(expected: 100, accepted: 0)
+  broken = rule_broken_by(before, state => state.machines.put("a", written_off))
+  expect broken.contains("sums of its bags")
+}
