@@ -1,0 +1,62 @@
+#!/usr/bin/env python3
+"""Stores all 500,000 visits, each with 100 slots and a bag, and then times each kind of call.
+It takes several minutes. Run it in an empty folder, with PROGRAM and PORT set."""
+import hashlib
+import multiprocessing
+import os
+import sys
+
+sys.path.insert(0, os.path.join(os.path.dirname(os.path.abspath(__file__)), "..", "test", "support"))
+from server import DRIVERS, Client, machine, start, timed, visit
+
+MACHINES, VISITS_EACH = 2000, 250
+
+
+def seal(number, seq):
+    """Seals are in no order, which is the hard case for a table on disk."""
+    return hashlib.sha256(f"{number} {seq}".encode()).hexdigest()[:32]
+
+
+def fill_machine(number):
+    name = DRIVERS[number // 500]
+    Client("manager").post("/machines", machine(f"m{number}", name), 201)
+    driver = Client(name)
+    for seq in range(1, VISITS_EACH + 1):
+        driver.post(f"/machines/m{number}/visits", visit(seq, seal(number, seq)), 201)
+
+
+def fill():
+    with multiprocessing.Pool(8) as pool:
+        pool.map(fill_machine, range(MACHINES))
+
+
+def dispute_and_settle(bag):
+    coins = {value: 100_000 for value in ["1", "2", "5", "10", "20", "25", "50", "100", "200"]}
+    for counter in ["counter-0", "counter-1"]:
+        Client(counter).post(f"/bags/{bag}/counts", {"coins": coins}, 201)
+    Client("manager").post(f"/bags/{bag}/settle", {"amount": 0, "note": "\U0001fa99" * 500}, 200)
+
+
+def use():
+    manager, driver = Client("manager"), Client(DRIVERS[0])
+    refused = timed("a visit too many", lambda: driver.post("/machines/m0/visits", visit(251, None), 409))
+    assert refused == {"error": "limit"}
+    timed("a retry", lambda: driver.post("/machines/m7/visits", visit(9, seal(7, 9)), 200))
+    timed("two counts and a settlement", lambda: dispute_and_settle(seal(7, 9)))
+    assert timed("a rare state", lambda: manager.count_listed("/bags?state=settled&")) == 1
+    assert timed("every bag", lambda: manager.count_listed("/bags?")) == MACHINES * VISITS_EACH
+    cash = timed("a report", lambda: manager.get("/machines/m7/report"))["cash"]
+    assert (cash["open"], cash["variance"]) == (249 * 49_999_999, -49_999_999)
+
+
+if __name__ == "__main__":
+    server = start()
+    try:
+        timed("fill", fill)
+        print(*[line for line in open(f"/proc/{server.pid}/status") if "VmHWM" in line], end="")
+        server.kill()
+        server.wait()
+        server = timed("restart", start)
+        use()
+    finally:
+        server.kill()
