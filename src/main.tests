@@ -97,3 +97,23 @@ test "an idempotency key means nothing" {
     expect outcome(odd.post("/machines", m1)) == "409 exists"
   })
 }
+
+test "a write from another site needs a token, and with a cookie it has to be sent as JSON" {
+  with_server(() => {
+    stranger = anonymous().with_header("origin", "https://other.example")
+    expect outcome(stranger.post("/machines", m1, :text)) == "401 unauthorized"
+    expect stranger.get("/machines").header("www-authenticate").starts_with("Bearer")
+
+    manager = meg().with_header("origin", "https://other.example")
+    expect outcome(manager.post("/machines", m1, :text)) == "201"
+    with_cookie = manager.with_header("cookie", "a=b")
+    expect outcome(with_cookie.post("/machines", m1, :text)) == "401 unauthorized"
+    expect outcome(with_cookie.post("/machines", m1)) == "409 exists"
+  })
+}
+
+test "OPTIONS * is no route" {
+  with_server(() => {
+    expect outcome(meg().call("OPTIONS", "*", "")) == "404 no_route"
+  })
+}
