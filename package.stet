@@ -5,3 +5,6 @@ limits src/main.stet
   may listen on 127.0.0.1:($PORT or 8080)
   may read $BACKUP_SENT  // The store looks there as it opens, if an operator has set up backups.
   may edit ($DATA or data)
+  nobody may use saved_state.Tx.skip_proof
+  // Bags reach an answer in one place, where the caller's role chooses the view.
+  only src/bag_routes may use src/bag_views.whole
