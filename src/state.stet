@@ -9,7 +9,7 @@ import ./refusals { Refusal }
 import ./values { Amount, CashMeter, Id, ItemMeter, Note }
 import ./visits { Submission, Visit }
 
-// Visits and bags are on disk, since at their caps they take several gigabytes.
+// Visits and bags are on disk, since at their caps they would take gigabytes of memory.
 pub type State {
   pub readonly machines: store.Table<Text, Machine, store.InMemory, MachineIndexes> = store.Table(),
   // by machine and seq
