@@ -22,8 +22,8 @@ under a second. Even an empty store sets aside about 100 MB of disk.
 
 ## What's proved
 Of four functions, for every input:
-- **A slot** (P1, src/slots.stet) is accepted exactly when its meter and stock are plausible. Its
-  items then add up, and fit its capacity.
+- **A slot** (P1, src/slots.stet) is accepted exactly when its meter advanced by under 500,000, no
+  more were removed than found, and both what was found and what's left fit. Its items then add up.
 - **Bagging** (P2, src/cash.stet) neither makes nor loses a cent. A seal takes all of the unbagged
   cash, and without one none is bagged.
 - **A count** (P3, src/bags.stet) is allowed exactly when the bag is sealed or up for a recount, and
@@ -47,5 +47,5 @@ These take the store's library at its word.
   plain model (P5, src/model.tests).
 - Crashes, power loss, disk faults and simultaneous calls (P6 and P7, src/faults.tests).
 - Who may call each route, reading bodies, the order of errors, retries, resets and lists.
-- The caps. test/limits.py reaches all but the last on the built program, and slow/full.py stores
-  all 500,000 visits, which takes about four minutes.
+- The caps. slow/full.py stores all 500,000 visits in the built program, which takes about four
+  minutes, and test/limits.py reaches the other three.
