@@ -32,7 +32,7 @@ Of four functions, for every input:
 - **A counter's view** (P4, src/bag_views.stet) is the manager's if the bag is closed and they
   counted it, and otherwise only the seal and the state.
 
-Of every change that any route can save (src/state.stet, which also checks these at run time):
+Of every change that any route can save (src/rules.stet, which also checks these at run time):
 - Each machine's totals keep both equations of P5, and its open, accepted and variance totals are
   the sums over its bags.
 - No machine, visit or bag is deleted. A visit, a count and a closed bag never change.
