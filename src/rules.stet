@@ -11,6 +11,23 @@ pub State is saved_state.Stored {
     kept_machines = tx.keeps_rule("a machine is never deleted", machines_stay)
     proved require kept_machines
 
+    setups_stay = machines.all_changes(before.machines, (_, old_machine, new_machine) => {
+      was = old_machine else return true
+      new_machine is some(machine) and has_same_setup(machine, was)
+    })
+
+    kept_setups =
+      tx.keeps_rule("a machine keeps its tolerance, slots and opening stock", setups_stay)
+    proved require kept_setups
+
+    // A proof starts from any rows at all, so this says that no change overfills a machine.
+    stock_fits = machines.all_changes(before.machines, (_, was, machine) => {
+      is_overfull(was) or not is_overfull(machine)
+    })
+
+    kept_capacities = tx.keeps_rule("no slot holds more than it can", stock_fits)
+    proved require kept_capacities
+
     visits_stay = stored_visits.all_old_rows(before.visits, _ => false)
     kept_visits = tx.keeps_rule("a visit is never changed or deleted", visits_stay)
     proved require kept_visits
@@ -59,6 +76,19 @@ pub State is saved_state.Stored {
     kept_totals = tx.keeps_rule("a machine's totals are the sums of its bags", bags_add_up)
     proved require kept_totals
   }
+}
+
+fn has_same_setup(machine: Machine, was: Machine) -> Bool {
+  machine.tolerance == was.tolerance
+    and machine.products.opening == was.products.opening
+    and machine.slots.size == was.slots.size
+    and every at, slot in machine.slots {
+      slot.slot == was.slots[at].slot and slot.capacity == was.slots[at].capacity
+    }
+}
+
+fn is_overfull(stored: Machine?) -> Bool {
+  stored is some(machine) and machine.slots.any(slot => slot.stock > slot.capacity)
 }
 
 // Whether each machine's `total` has moved by as much as the `amount` of its bags.

@@ -63,6 +63,14 @@ pub fn State.add_machine(
   machine
 }
 
+// Whether this is `earlier` with `machine` stored under `id`, and no other difference.
+spec fn State.differs_only_in(self, earlier: State, id: Str, machine: Machine) -> Bool {
+  @machines.row(id) == machine
+    and @machines.differs_only_at(earlier.machines, id)
+    and identical(@visits, earlier.visits)
+    and identical(@bags, earlier.bags)
+}
+
 pub fn State.assign(
   edit self,
   id: Str,
@@ -70,6 +78,13 @@ pub fn State.assign(
   is_driver: Bool,
   caps: Caps = Caps {},
 ) -> Machine {
+  // Only the driver changes, and only this machine's.
+  claim if succeeds {
+    (old @machines).row(id) is some(was)
+      and result == Machine { ..was, driver }
+      and @differs_only_in(old self, id, result)
+  }
+
   var machine = @machine(id)
   if not is_driver { fail Refusal.unknown_driver }
   if machine.driver == driver { return machine }
@@ -85,6 +100,14 @@ pub fn State.reset(
   cash_meter: CashMeter,
   meters: Map<Id, ItemMeter>,
 ) -> Machine {
+  // Only the readings change, and only this machine's, however far they move.
+  claim succeeds == ((old @machines).row(id) is some(was) and was.is_named_once_by(meters))
+  claim if succeeds {
+    (old @machines).row(id) is some(was)
+      and result.is_reset_of(was, cash_meter, meters)
+      and @differs_only_in(old self, id, result)
+  }
+
   var machine = @machine(id)
   machine.reset(cash_meter, meters)
   @machines.put(id, machine)

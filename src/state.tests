@@ -97,3 +97,37 @@ test "the rules refuse totals that balance but don't match the bags" {
   broken = rule_broken_by(before, state => state.machines.put("a", written_off))
   expect broken.contains("sums of its bags")
 }
+
+// Returns the rule that's broken by storing machine a with this edit.
+fn rule_broken_by_edit(before: State, change: fn(edit Machine)) -> Text {
+  var machine = before.machine("a")
+  change(edit machine)
+  rule_broken_by(before, state => state.machines.put("a", machine))
+}
+
+test "the rules refuse a change to a machine's setup" {
+  before = with_counted_bag()
+  spare = Slot { slot: "B", capacity: 1, stock: 0, meter: 0 }
+  expect rule_broken_by_edit(before, machine => machine.driver = "dee") == "none"
+  for broken in [
+    rule_broken_by_edit(before, machine => machine.tolerance = 1),
+    rule_broken_by_edit(before, machine => machine.products.opening = 6),
+    rule_broken_by_edit(before, machine => machine.slots[0].capacity = 11),
+    rule_broken_by_edit(before, machine => machine.slots[0].slot = "B"),
+    rule_broken_by_edit(before, machine => machine.slots.push(spare)),
+  ] {
+    expect broken.contains("keeps its tolerance")
+  }
+}
+
+test "the rules refuse a slot that holds more than it can" {
+  before = with_counted_bag()
+  expect rule_broken_by_edit(before, machine => machine.slots[0].stock = 11).contains("no slot")
+
+  var setup = machine_of("dan")
+  setup.slots[0].stock = 10
+  expect rule_broken_by(before, state => state.machines.put("b", Machine.new(setup))) == "none"
+  setup.slots[0].stock = 11
+  broken = rule_broken_by(before, state => state.machines.put("b", Machine.new(setup)))
+  expect broken.contains("no slot")
+}

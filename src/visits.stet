@@ -30,6 +30,10 @@ pub fn assess(machine: Machine, sent: Submission) -> Visit {
       and every at, line in result.lines { accounts_for(line, machine.slots[at]) }
   }
 
+  claim if succeeds {
+    every at, line in result.lines { line.outcome.stock <= machine.slots[at].capacity }
+  }
+
   refills = machine.in_slot_order(sent.refills) else fail Refusal.slot_mismatch
 
   // A misread meter is reported before bad stock, whichever slot has it.
@@ -58,15 +62,25 @@ spec fn unaccounted(machine: Machine) -> Int {
     - machine.slots.sum(slot => slot.stock)
 }
 
+spec fn refilled(slot: Slot, line: Line) -> Slot {
+  Slot { ..slot, meter: line.refill.meter, stock: line.outcome.stock }
+}
+
 // Makes the visit's readings and stocks the machine's, and returns how much cash was bagged.
 pub fn Visit.apply_to(self, edit machine: Machine) -> Int {
   proved require @lines.size == machine.slots.size,
     every at, line in @lines { accounts_for(line, machine.slots[at]) }
   claim unaccounted(machine) == unaccounted(old machine)
+  claim machine.slots.size == @lines.size
+    and every at, line in @lines { machine.slots[at] == refilled((old machine).slots[at], line) }
 
   for at, line in @lines {
     invariant unaccounted(machine) == unaccounted(old machine)
     invariant machine.slots.size == @lines.size
+    invariant every done in 0..at {
+      machine.slots[done] == refilled((old machine).slots[done], @lines[done])
+    }
+
     invariant every later in at..@lines.size { machine.slots[later] == (old machine).slots[later] }
 
     machine.slots[at].meter = line.refill.meter
