@@ -75,6 +75,43 @@ pub State is saved_state.Stored {
       and after.totals_bags(before, bag => bag.variance() else 0, cash => cash.variance)
     kept_totals = tx.keeps_rule("a machine's totals are the sums of its bags", bags_add_up)
     proved require kept_totals
+
+    visits_are_next = stored_visits.all_changes(before.visits, ((id, seq), _, _) => {
+      before.machines.get(id)?.seq == seq - 1 and machines.get(id)?.seq == seq
+    })
+
+    kept_seqs =
+      tx.keeps_rule("a new visit is its machine's next, and sets its seq", visits_are_next)
+    proved require kept_seqs
+
+    machines_follow = machines.all_changes(before.machines, (id, old_machine, new_machine) => {
+      machine = new_machine else return true
+      was = old_machine else return is_unvisited(machine)
+      if machine.seq == was.seq { return has_same_books(machine, was) }
+      not before.visits.has((id, machine.seq))
+        and stored_visits.get((id, machine.seq)) is some(visit)
+        and is_worked_out_from(visit, was)
+        and is_booked(visit, was, machine)
+    })
+
+    kept_books = tx.keeps_rule("a machine's books follow its visits", machines_follow)
+    proved require kept_books
+
+    bags_have_visits = stored_bags.all_changes(before.bags, (seal, old_bag, new_bag) => {
+      if old_bag is not none { return true }
+      bag = new_bag else return true
+      visit = stored_visits.get((bag.machine, bag.seq)) else return false
+      was = before.machines.get(bag.machine) else return false
+      not before.visits.has((bag.machine, bag.seq))
+        and visit.seal == bag.seal
+        and bag.seal == seal
+        and bag.state == :sealed
+        and bag.expected == was.cash.unbagged + visit.metered
+    })
+
+    kept_origins =
+      tx.keeps_rule("a new bag is a new visit's, and expects all unbagged cash", bags_have_visits)
+    proved require kept_origins
   }
 }
 
@@ -89,6 +126,51 @@ fn has_same_setup(machine: Machine, was: Machine) -> Bool {
 
 fn is_overfull(stored: Machine?) -> Bool {
   stored is some(machine) and machine.slots.any(slot => slot.stock > slot.capacity)
+}
+
+fn is_unvisited(machine: Machine) -> Bool {
+  machine.seq == 0
+    and machine.products == Products { opening: machine.slots.sum(slot => slot.stock) }
+    and machine.cash == Cash {}
+}
+
+// Whether a machine has the stock and the totals that it had, apart from those of its bags.
+fn has_same_books(machine: Machine, was: Machine) -> Bool {
+  machine.products == was.products
+    and machine.cash.metered == was.cash.metered
+    and machine.cash.unbagged == was.cash.unbagged
+    and machine.slots.size == was.slots.size
+    and every at, slot in machine.slots { slot.stock == was.slots[at].stock }
+}
+
+// Whether a visit has the machine's driver, and the figures that R2, R5 and R6 give. These are
+// written out again from the spec, so that a slip in visits.stet can't change the rule too.
+fn is_worked_out_from(visit: Visit, was: Machine) -> Bool {
+  visit.driver == was.driver
+    and visit.metered == (visit.cash_meter - was.cash_meter).floor_mod(100_000_000)
+    and visit.lines.size == was.slots.size
+    and every at, line in visit.lines {
+      line.outcome.sold == (line.refill.meter - was.slots[at].meter).floor_mod(1_000_000)
+        and line.outcome.missing == was.slots[at].stock - line.outcome.sold - line.refill.found
+        and line.outcome.stock == line.refill.found - line.refill.removed + line.refill.added
+    }
+}
+
+// Whether a machine has taken the visit's readings and stocks, and added it to its totals.
+fn is_booked(visit: Visit, was: Machine, machine: Machine) -> Bool {
+  Visit { cash_meter, seal, metered, lines, .. } = visit
+  machine.driver == was.driver
+    and machine.cash_meter == cash_meter
+    and machine.cash.metered == was.cash.metered + metered
+    and machine.cash.unbagged == (if seal is none { was.cash.unbagged + metered } else { 0 })
+    and machine.products.added == was.products.added + lines.sum(line => line.refill.added)
+    and machine.products.removed == was.products.removed + lines.sum(line => line.refill.removed)
+    and machine.products.sold == was.products.sold + lines.sum(line => line.outcome.sold)
+    and machine.products.missing == was.products.missing + lines.sum(line => line.outcome.missing)
+    and machine.slots.size == lines.size
+    and every at, slot in machine.slots {
+      slot.meter == lines[at].refill.meter and slot.stock == lines[at].outcome.stock
+    }
 }
 
 // Whether each machine's `total` has moved by as much as the `amount` of its bags.

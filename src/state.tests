@@ -1,5 +1,5 @@
 import ./machines { Slot }
-import ./slots { Refill }
+import ./slots { Outcome, Refill }
 import ./values { Seq }
 
 fn machine_of(driver: Str) -> Setup {
@@ -130,4 +130,81 @@ test "the rules refuse a slot that holds more than it can" {
   setup.slots[0].stock = 11
   broken = rule_broken_by(before, state => state.machines.put("b", Machine.new(setup)))
   expect broken.contains("no slot")
+}
+
+test "the rules refuse books that still balance, but have moved with no visit" {
+  before = with_counted_bag()
+  expect rule_broken_by_edit(before, machine => machine.slots[0].meter = 7) == "none"  // a reset
+  for broken in [
+    rule_broken_by_edit(before, machine => machine.seq = 0),
+    rule_broken_by_edit(before, machine => machine.seq = 2),
+    rule_broken_by_edit(before, machine => {
+      machine.products.sold += 1
+      machine.products.missing -= 1
+    }),
+    rule_broken_by_edit(before, machine => { _ = machine.cash.collect(5, has_seal: false) }),
+  ] {
+    expect broken.contains("follow its visits")
+  }
+
+  used = Machine { ..Machine.new(machine_of("dan")), seq: 1 }
+  expect rule_broken_by(before, state => state.machines.put("b", used))
+    .contains("follow its visits")
+}
+
+// Returns the rule that's broken by a second visit to machine a, which has no seal. One edit is
+// made to the visit before it's booked, and one to the machine afterwards.
+fn rule_broken_by_visit(change_visit: fn(edit Visit), change_machine: fn(edit Machine)) -> Text {
+  before = with_counted_bag()
+  var machine = before.machine("a")
+  var visit = visits.assess(machine, submission(2))
+  change_visit(edit visit)
+  _ = visit.apply_to(edit machine)
+  change_machine(edit machine)
+  rule_broken_by(before, state => {
+    state.machines.put("a", machine)
+    state.visits.insert(("a", 2), visit)
+  })
+}
+
+test "the rules refuse a visit that's worked out or booked wrongly" {
+  expect rule_broken_by_visit(_ => {}, _ => {}) == "none"
+  expect rule_broken_by_visit(_ => {}, machine => machine.seq = 1).contains("machine's next")
+  expect rule_broken_by_visit(_ => {}, machine => machine.seq = 3).contains("machine's next")
+  for broken in [
+    rule_broken_by_visit(visit => visit.driver = "dee", _ => {}),
+    rule_broken_by_visit(visit => visit.metered = 1, _ => {}),
+    rule_broken_by_visit(
+      visit => visit.lines[0].outcome = Outcome { sold: 1, missing: -1, stock: 5 },
+      _ => {},
+    ),
+    rule_broken_by_visit(_ => {}, machine => machine.driver = "dee"),
+    rule_broken_by_visit(_ => {}, machine => machine.cash_meter = 0),
+    rule_broken_by_visit(_ => {}, machine => machine.slots[0].meter = 1),
+    rule_broken_by_visit(_ => {}, machine => { _ = machine.cash.collect(5, has_seal: false) }),
+    rule_broken_by_visit(
+      _ => {},
+      machine => {
+        machine.products.added += 1
+        machine.products.removed += 1
+      },
+    ),
+  ] {
+    expect broken.contains("follow its visits")
+  }
+}
+
+test "the rules refuse a bag that no new visit sealed" {
+  before = with_counted_bag()
+  for seq in [1, 2] {
+    stray = Bag.new("S2", "a", seq, expected: 0)
+    expect rule_broken_by(before, state => state.bags.insert("S2", stray)).contains("a new bag")
+  }
+
+  broken = rule_broken_by(before, state => {
+    _ = state.add_visit("a", submission(2, "S2"))
+    _ = state.settle_bag("S2", 0, "never counted")
+  })
+
+  expect broken.contains("a new bag")
 }

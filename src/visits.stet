@@ -1,5 +1,5 @@
 // A driver's visit to a machine (R3 to R6).
-import ./machines { Machine, Slot }
+import ./machines { Machine, Products, Slot }
 import ./meters
 import ./refusals { Refusal }
 import ./slots { Outcome, Refill }
@@ -34,6 +34,13 @@ pub fn assess(machine: Machine, sent: Submission) -> Visit {
     every at, line in result.lines { line.outcome.stock <= machine.slots[at].capacity }
   }
 
+  claim if succeeds {
+    every at, line in result.lines {
+      line.outcome.sold == (line.refill.meter - machine.slots[at].meter).floor_mod(1_000_000)
+        and line.outcome.stock == line.refill.found - line.refill.removed + line.refill.added
+    }
+  }
+
   refills = machine.in_slot_order(sent.refills) else fail Refusal.slot_mismatch
 
   // A misread meter is reported before bad stock, whichever slot has it.
@@ -66,16 +73,25 @@ spec fn refilled(slot: Slot, line: Line) -> Slot {
   Slot { ..slot, meter: line.refill.meter, stock: line.outcome.stock }
 }
 
+spec fn has_added(totals: Products, earlier: Products, lines: [Line]) -> Bool {
+  totals.added == earlier.added + lines.sum(line => line.refill.added)
+    and totals.removed == earlier.removed + lines.sum(line => line.refill.removed)
+    and totals.sold == earlier.sold + lines.sum(line => line.outcome.sold)
+    and totals.missing == earlier.missing + lines.sum(line => line.outcome.missing)
+}
+
 // Makes the visit's readings and stocks the machine's, and returns how much cash was bagged.
 pub fn Visit.apply_to(self, edit machine: Machine) -> Int {
   proved require @lines.size == machine.slots.size,
     every at, line in @lines { accounts_for(line, machine.slots[at]) }
   claim unaccounted(machine) == unaccounted(old machine)
+  claim has_added(machine.products, (old machine).products, @lines)
   claim machine.slots.size == @lines.size
     and every at, line in @lines { machine.slots[at] == refilled((old machine).slots[at], line) }
 
   for at, line in @lines {
     invariant unaccounted(machine) == unaccounted(old machine)
+    invariant has_added(machine.products, (old machine).products, @lines[..at])
     invariant machine.slots.size == @lines.size
     invariant every done in 0..at {
       machine.slots[done] == refilled((old machine).slots[done], @lines[done])
