@@ -112,6 +112,19 @@ pub State is saved_state.Stored {
     kept_origins =
       tx.keeps_rule("a new bag is a new visit's, and expects all unbagged cash", bags_have_visits)
     proved require kept_origins
+
+    bags_are_judged = stored_bags.all_changes(before.bags, (_, old_bag, new_bag) => {
+      was = old_bag else return true
+      bag = new_bag else return true
+      if bag.counts.size == was.counts.size { return bag.state == :settled }
+      before.machines.get(bag.machine) is some(machine) and is_fair_count(bag, was, machine)
+    })
+
+    kept_verdicts = tx.keeps_rule(
+      "a bag is only settled, or counted against its machine's tolerance",
+      bags_are_judged,
+    )
+    proved require kept_verdicts
   }
 }
 
@@ -171,6 +184,17 @@ fn is_booked(visit: Visit, was: Machine, machine: Machine) -> Bool {
     and every at, slot in machine.slots {
       slot.meter == lines[at].refill.meter and slot.stock == lines[at].outcome.stock
     }
+}
+
+// Whether a bag has one more count, and the state that R9 gives it.
+fn is_fair_count(bag: Bag, was: Bag, machine: Machine) -> Bool {
+  if was.state is not :sealed | :recount or bag.counts.size != was.counts.size + 1 { return false }
+  total = bag.counts[was.counts.size].coins.sum(pile => pile.value * pile.number)
+  if was.expected - machine.tolerance <= total <= was.expected + machine.tolerance {
+    bag.state == :balanced and bag.accepted == total
+  } else {
+    (was.state, bag.state) is (:sealed, :recount) | (:recount, :disputed)
+  }
 }
 
 // Whether each machine's `total` has moved by as much as the `amount` of its bags.

@@ -3,7 +3,7 @@ part rules
 
 import server/saved_state { Tx }
 import server/store
-import ./bags { Bag }
+import ./bags { Bag, Count }
 import ./cash { Cash }
 import ./coins { Coins }
 import ./machines { Machine, Products, Setup }
@@ -143,6 +143,13 @@ pub fn State.add_visit(edit self, id: Str, sent: Submission, caps: Caps = Caps {
 }
 
 pub fn State.count_bag(edit self, seal: Str, counter: Str, coins: Coins) -> Bag {
+  claim if succeeds {
+    @bags.row(seal) == result
+      and @bags.differs_only_at(old @bags, seal)
+      and (old @bags).row(seal) is some(was)
+      and result.counts == was.counts + [Count { counter, coins }]
+  }
+
   var bag = @bag(seal)
   bag.count(@machine_of(bag).tolerance, counter, coins)
   @replace_open_bag(seal, bag)
@@ -150,6 +157,16 @@ pub fn State.count_bag(edit self, seal: Str, counter: Str, coins: Coins) -> Bag 
 }
 
 pub fn State.settle_bag(edit self, seal: Str, amount: Amount, note: Note) -> Bag {
+  // Any open bag can be settled, for any amount.
+  claim succeeds == ((old @bags).row(seal)?.state is some(:sealed | :recount | :disputed))
+  claim if succeeds {
+    @bags.row(seal) == result
+      and @bags.differs_only_at(old @bags, seal)
+      and result.state == :settled
+      and result.accepted == amount
+      and result.note == note
+  }
+
   var bag = @bag(seal)
   bag.settle(amount, note)
   @replace_open_bag(seal, bag)

@@ -1,6 +1,7 @@
+import ./coins { CoinNumber, Pile }
 import ./machines { Slot }
 import ./slots { Outcome, Refill }
-import ./values { Seq }
+import ./values { Seq, Tolerance }
 
 fn machine_of(driver: Str) -> Setup {
   slot = Slot { slot: "A", capacity: 10, stock: 5, meter: 0 }
@@ -207,4 +208,21 @@ test "the rules refuse a bag that no new visit sealed" {
   })
 
   expect broken.contains("a new bag")
+}
+
+// Returns the rule that's broken by judging a count against `tolerance`, where the machine's is 200
+// and the bag expects 100.
+fn rule_broken_by_count(total: CoinNumber, tolerance: Tolerance) -> Text {
+  var before = State {}
+  _ = before.add_machine("a", Setup { ..machine_of("dan"), tolerance: 200 }, true)
+  _ = before.add_visit("a", submission(1, "S1"))
+  var bag = before.bag("S1")
+  bag.count(tolerance, "cat", [Pile { value: 1, number: total }])
+  rule_broken_by(before, state => state.replace_open_bag("S1", bag))
+}
+
+test "the rules refuse a count that's judged against another tolerance" {
+  expect rule_broken_by_count(300, 200) == "none" and rule_broken_by_count(301, 200) == "none"
+  expect rule_broken_by_count(300, 100).contains("its machine's tolerance")
+  expect rule_broken_by_count(301, 201).contains("its machine's tolerance")
 }
