@@ -1,15 +1,18 @@
-// The routes for bags.
+// The routes for bags. The claims on blind counting (R12) stand in each handler's own closure, so
+// that they cover its whole reply, refusals included, and its choice of caller.
+import error
 import json { Node }
-import server/http { Created, Later, Request, Response }
+import server/http { Later, Request, Response }
+import server/saved_state { Database }
 import server/verbs { Verbs }
 import ./bag_views { BagView }
-import ./bags { Bag, BagState }
+import ./bags { Bag, BagState, Count }
 import ./bodies { valid }
 import ./callers { Allowed, Counters, Managers, ManagersAndCounters }
 import ./coins { CoinNumber, CoinValue, Coins, Pile }
 import ./lists { Page }
-import ./refusals { as_error }
-import ./state { database }
+import ./refusals { Refusal, as_error }
+import ./state { State, database }
 import ./values { Amount, Id, Note }
 
 pub fn add_routes(edit router: http.Router<Text>) {
@@ -19,7 +22,18 @@ pub fn add_routes(edit router: http.Router<Text>) {
   router.write("POST /bags/:seal/settle", settle)
 }
 
+// Whether `view` is just what R12 lets this caller see of a bag.
+spec fn is_seen_by<A>(view: BagView, caller: Allowed<A>, bag: Bag) -> Bool {
+  if caller.role == :manager or bag_views.is_revealed_to(bag, caller.by.id) {
+    identical(view, bag_views.whole(bag))
+  } else {
+    identical(view, BagView { seal: bag.seal, state: bag.state })
+  }
+}
+
 fn answer<A>(caller: Allowed<A>, bag: Bag) -> BagView {
+  claim is_seen_by(result, caller, bag)
+
   if caller.role == :manager {
     bag_views.whole(bag)
   } else {
@@ -28,15 +42,48 @@ fn answer<A>(caller: Allowed<A>, bag: Bag) -> BagView {
 }
 
 fn show(caller: Allowed<ManagersAndCounters>, request: Request, seal: Str) -> BagView {
-  database.read(request, state => as_error(() => answer(caller, state.bag(seal))))
+  claim Database.read.calls.size <= 1
+  claim if succeeds {
+    last Database<State>.read<BagView> returned view and identical(result, view)
+  }
+
+  database.read(request, state => {
+    claim if state.bags.row(seal) is some(bag) {
+      succeeds and is_seen_by(result, caller, bag)
+    } else {
+      fails error.Error(e) and identical(e, Refusal.not_found.error())
+    }
+
+    as_error(() => answer(caller, state.bag(seal)))
+  })
 }
 
 data Wanted { after: Id?, state: BagState? }
 Wanted is http.Query { null_is_none = false }
 
 fn list(caller: Allowed<ManagersAndCounters>, request: Request, wanted: Wanted) -> Page<BagView> {
+  claim Database.read.calls.size <= 1
+  claim if succeeds {
+    last Database<State>.read<Page<BagView>> returned page and identical(result, page)
+  }
+
   after: Str = wanted.after else ""
   database.read(request, state => {
+    claim succeeds and every item in result.items {
+      any seal: Text {
+        state.bags.row(seal) is some(bag) and is_seen_by(item, caller, bag)
+      }
+    }
+
+    // Without a filter, no bag is skipped, whatever it holds.
+    claim if succeeds and wanted.state is none {
+      every seal: Text {
+        if state.bags.row(seal) is some(bag) and after < seal <= (result.next else seal) {
+          any item in result.items { is_seen_by(item, caller, bag) }
+        }
+      }
+    }
+
     rows = if wanted.state is some(only) {
       matching = state.bags.all_with_key(it => it.state, only.name)
       matching.after(after).limit(lists.rows_to_read).to_list()
@@ -59,18 +106,43 @@ fn read_coins(sent: Node) -> Coins {
   piles
 }
 
+// Why a count is refused (R9). It depends on nothing but the bag's state and whether this counter
+// has counted it, so a refusal says nothing of what the bag should hold.
+spec fn count_refusal(stored: Bag?, counter: Str) -> Refusal? {
+  bag = stored else return :not_found
+  if bag.state is not :sealed | :recount { return :wrong_state }
+  if bag.counts.any(count => count.counter == counter) { :already_counted } else { none }
+}
+
 fn count(
   caller: Allowed<Counters>,
   request: Request,
   body: http.Body,
   seal: Later<Text>,
 ) -> Response {
+  claim Database.read never called and Database.write.calls.size <= 1
+  claim if succeeds {
+    last Database<State>.write returned reply and identical(result, reply)
+  }
+
   doc = bodies.parse(body, ["coins"])
   counted = read_coins(bodies.field(doc.root(), "coins"))
   bag_seal = seal.read()
-  database.write(request, caller.by, (state, _) => as_error(() => {
-    Created(answer(caller, state.count_bag(bag_seal, caller.by.id, counted))).respond()
-  }))
+  database.write(request, caller.by, (state, _) => {
+    claim if count_refusal((old state).bags.row(bag_seal), caller.by.id) is some(refusal) {
+      fails error.Error(e) and identical(e, refusal.error())
+    } else {
+      succeeds
+        and state.bags.row(bag_seal) is some(bag)
+        and bag.counts.last() == Count { counter: caller.by.id, coins: counted }
+        and identical(result, http.json_of(201, answer(caller, bag)))
+    }
+
+    as_error(() => {
+      bag = state.count_bag(bag_seal, caller.by.id, counted)
+      http.json_of(201, answer(caller, bag))
+    })
+  })
 }
 
 fn settle(

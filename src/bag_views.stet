@@ -23,7 +23,13 @@ pub BagView is Json { writes_null = true }
 pub fn whole(bag: Bag) -> BagView {
   claim result.seal == bag.seal and result.state == bag.state
   claim result.machine == bag.machine and result.seq == bag.seq and result.expected == bag.expected
-  claim result.counts is some(counts) and counts.size == bag.counts.size
+  claim result.counts is some(counts)
+    and counts.size == bag.counts.size
+    and every at, count in bag.counts {
+      counts[at].counter == count.counter
+        and counts[at].total == count.coins.sum(pile => pile.value * pile.number)
+    }
+
   claim result.accepted == bag.accepted and result.note == bag.note
   claim if bag.accepted is some(accepted) {
     result.variance is some(variance) and variance == accepted - bag.expected
@@ -52,7 +58,7 @@ fn count_view(count: Count) -> CountView {
   }
 }
 
-spec fn is_revealed_to(bag: Bag, counter: Str) -> Bool {
+pub spec fn is_revealed_to(bag: Bag, counter: Str) -> Bool {
   bag.state is :balanced | :settled and any count in bag.counts { count.counter == counter }
 }
 

@@ -39,6 +39,17 @@ def check_stored():
     assert report["cash"]["metered"] == report["cash"]["open"] == 499_999_990_000
 
 
+def check_blindness():
+    """However late its visit and however much it holds, a counter sees only a seal and a state."""
+    counter = Client("counter-0")
+    hidden = dict.fromkeys(["machine", "seq", "expected", "counts", "accepted", "variance", "note"])
+    seals = sorted(f"S{seq}" for seq in range(1, 10_001))
+    for path in ["/bags?", "/bags?state=sealed&"]:
+        assert list(counter.listed(path)) == [{"seal": s, "state": "sealed", **hidden} for s in seals]
+    counted = counter.post("/bags/S10000/counts", {"coins": {}}, 201)
+    assert counted == counter.get("/bags/S10000") == {"seal": "S10000", "state": "recount", **hidden}
+
+
 def check_body_sizes():
     """A body in chunks has no stated size, so the server finds out as it reads."""
     for size, name, status in [(65_536, "manager", 200), (65_537, "manager", 413), (65_537, "counter-0", 403)]:
@@ -55,6 +66,7 @@ try:
     server.wait()
     server = timed("restart", start)
     timed("reads", check_stored)
+    check_blindness()
     check_body_sizes()
 finally:
     server.kill()

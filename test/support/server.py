@@ -45,14 +45,16 @@ class Client:
     def post(self, path, body, status):
         return self.send("POST", path, json.dumps(body).encode(), status)
 
-    def count_listed(self, path):
+    def listed(self, path):
         """Pages through a list whose path ends in ? or &."""
         page = self.get(path)
-        count = len(page["items"])
+        yield from page["items"]
         while page["next"] is not None:
             page = self.get(f"{path}after={page['next']}")
-            count += len(page["items"])
-        return count
+            yield from page["items"]
+
+    def count_listed(self, path):
+        return sum(1 for _ in self.listed(path))
 
 
 def machine(id, driver):

@@ -1,0 +1,83 @@
+// Plays each scene in two worlds that differ only in what R12 hides, and fails if a counter is sent
+// anything different by any route. This also covers the filtered list, where the proofs stop.
+import server/scenarios { Reply, TestClient }
+import server/two_worlds
+import ./scene { caller, cat, col, m1, meg, outcome, visit, with_server }
+
+with scenarios
+
+const filters: List<Text> = [
+  "/bags?state=sealed", "/bags?state=recount", "/bags?state=disputed", "/bags?state=balanced",
+  "/bags?state=settled", "/bags?state=recount&after=S1",
+]
+
+fn count(counter: TestClient, seal: Str, coins: Str) -> Reply {
+  counter.post("/bags/{seal}/counts", `{"coins":` + coins + "}")
+}
+
+// `two_worlds` can't make up bodies for these routes, so each outsider has to send them.
+fn try_managers_writes(counter: TestClient) {
+  for (path, body) in [
+    ("/machines/m1/driver", `{"driver":"driver-dee"}`),
+    ("/machines/m1/reset", `{"cashMeter":537,"slots":[{"slot":"A1","meter":0}]}`),
+    ("/bags/S1/settle", `{"amount":637,"note":"mine"}`),
+  ] {
+    expect outcome(counter.post(path, body)) == "403 forbidden"
+  }
+}
+
+test "a counter can't tell a bag's machine, visit or amount, even by miscounting it" {
+  set_time_limit(120s)
+  two_worlds.run(with_server, worlds => {
+    for id in ["m1", "m3"] { _ = meg().post("/machines", m1.replace("m1", id)) }
+    _ = visit("m3", 1, 0, "S0")
+    _ = worlds.secretly_either(
+      owner: meg(),
+      outsiders: [cat(), col()],
+      () => visit("m1", 1, 537, "S1"),
+      () => visit("m3", 2, 30_000_037, "S1"),
+    )
+
+    // This is far above what one world's bag expects, and far below the other's.
+    expect outcome(count(cat(), "S1", `{"200":50000}`)) == "201"
+    for counter in [cat(), col()] { try_managers_writes(counter) }
+    worlds.also_get(filters)
+  })
+}
+
+test "a second counter can't tell who counted first, or what they found" {
+  set_time_limit(120s)
+  two_worlds.run(with_server, worlds => {
+    _ = meg().post("/machines", m1)
+    _ = visit("m1", 1, 537, "S1")
+    _ = worlds.secretly_either(
+      owner: meg(),
+      outsiders: [col()],
+      () => count(cat(), "S1", `{"25":22}`),
+      () => count(caller("counter-cy"), "S1", `{"1":9999}`),
+    )
+
+    // It agrees with the first count in one world only.
+    expect count(col(), "S1", `{"25":22}`).text_at("state") == "disputed"
+    try_managers_writes(col())
+    worlds.also_get(filters)
+  })
+}
+
+test "a counter can't tell how a bag that they didn't count was settled" {
+  set_time_limit(120s)
+  two_worlds.run(with_server, worlds => {
+    _ = meg().post("/machines", m1)
+    _ = visit("m1", 1, 537, "S1")
+    _ = count(cat(), "S1", `{"25":22}`)
+    _ = worlds.secretly_either(
+      owner: cat(),
+      outsiders: [col()],
+      () => meg().post("/bags/S1/settle", `{"amount":637,"note":"found"}`),
+      () => meg().post("/bags/S1/settle", `{"amount":0,"note":"stolen"}`),
+    )
+
+    try_managers_writes(col())
+    worlds.also_get(filters)
+  })
+}
