@@ -8,7 +8,7 @@ import ./lists { Page }
 import ./machines { Machine, Setup, Slot }
 import ./refusals { as_error }
 import ./reports { Report }
-import ./state { database }
+import ./state { State, database }
 import ./values { Capacity, CashMeter, Id, ItemMeter, Items, Tolerance }
 
 pub fn add_routes(edit router: http.Router<Text>) {
@@ -37,6 +37,8 @@ fn answer(id: Str, machine: Machine) -> MachineAnswer {
 }
 
 fn create(caller: Allowed<Managers>, request: Request, body: http.Body) -> Response {
+  claim before State.add_machine(caps: caps) { caps.are_as_specified() }
+
   doc = bodies.parse(body, ["id", "driver", "tolerance", "cashMeter", "slots"], slot_fields: [
     "slot", "capacity", "stock", "meter",
   ])
@@ -99,6 +101,8 @@ fn assign(
   body: http.Body,
   id: Later<Text>,
 ) -> Response {
+  claim before State.assign(caps: caps) { caps.are_as_specified() }
+
   doc = bodies.parse(body, ["driver"])
   driver = bodies.text(doc.root(), "driver")
   is_driver = callers.is_driver(driver)

@@ -46,21 +46,9 @@ pub data Caps {
   visits_per_machine: Size = 10_000,
 }
 
-// `is_driver` says whether the machine's driver is a caller with that role.
-pub fn State.add_machine(
-  edit self,
-  id: Id,
-  setup: Setup,
-  is_driver: Bool,
-  caps: Caps = Caps {},
-) -> Machine {
-  if @machines.has(id) { fail Refusal.exists }
-  if not is_driver { fail Refusal.unknown_driver }
-  if setup.slots.any(slot => slot.stock > slot.capacity) { fail Refusal.bad_stock }
-  if @machines.size() >= caps.machines or @has_full_route(setup.driver, caps) { fail Refusal.limit }
-  machine = Machine.new(setup)
-  @machines.insert(id, machine)
-  machine
+// The numbers are repeated, so that a slip in a default above fails the routes' claims.
+pub spec fn Caps.are_as_specified(self) -> Bool {
+  (@machines, @machines_per_driver, @visits, @visits_per_machine) == (2000, 500, 500_000, 10_000)
 }
 
 // Whether this is `earlier` with `machine` stored under `id`, and no other difference.
@@ -71,6 +59,39 @@ spec fn State.differs_only_in(self, earlier: State, id: Str, machine: Machine) -
     and identical(@bags, earlier.bags)
 }
 
+spec fn State.machines_of(self, driver: Str) -> Int {
+  min(@machines.rows_with(it => it.driver, driver).size(), 1 << 50)
+}
+
+// `is_driver` says whether the machine's driver is a caller with that role.
+pub fn State.add_machine(
+  edit self,
+  id: Id,
+  setup: Setup,
+  is_driver: Bool,
+  caps: Caps = Caps {},
+) -> Machine {
+  claim succeeds
+    == ((old @machines).row(id) is none
+      and is_driver
+      and setup.slots.all(slot => slot.stock <= slot.capacity)
+      and (old @machines).count_in(:all) < caps.machines
+      and (old self).machines_of(setup.driver) < caps.machines_per_driver)
+  claim if succeeds {
+    (result.driver, result.tolerance, result.cash_meter, result.slots)
+        == (setup.driver, setup.tolerance, setup.cash_meter, setup.slots)
+      and @differs_only_in(old self, id, result)
+  }
+
+  if @machines.has(id) { fail Refusal.exists }
+  if not is_driver { fail Refusal.unknown_driver }
+  if setup.slots.any(slot => slot.stock > slot.capacity) { fail Refusal.bad_stock }
+  if @machines.size() >= caps.machines or @has_full_route(setup.driver, caps) { fail Refusal.limit }
+  machine = Machine.new(setup)
+  @machines.insert(id, machine)
+  machine
+}
+
 pub fn State.assign(
   edit self,
   id: Str,
@@ -78,6 +99,11 @@ pub fn State.assign(
   is_driver: Bool,
   caps: Caps = Caps {},
 ) -> Machine {
+  claim succeeds
+    == ((old @machines).row(id) is some(was)
+      and is_driver
+      and (was.driver == driver or (old self).machines_of(driver) < caps.machines_per_driver))
+
   // Only the driver changes, and only this machine's.
   claim if succeeds {
     (old @machines).row(id) is some(was)
@@ -126,6 +152,20 @@ pub fn State.visit_repeated_by(self, id: Str, sent: Submission) -> Visit? {
 
 // Stores a new visit, along with its bag if it has a seal.
 pub fn State.add_visit(edit self, id: Str, sent: Submission, caps: Caps = Caps {}) -> Visit {
+  // A valid visit is always accepted until a cap is reached, and no other ever is.
+  claim succeeds
+    == ((old @machines).row(id) is some(was)
+      and sent.seq == was.seq + 1
+      and (if sent.seal is some(seal) { (old @bags).row(seal) is none })
+      and visits.is_valid_for(sent, was)
+      and sent.seq <= caps.visits_per_machine
+      and (old @visits).count_in(:all) < caps.visits)
+  claim if succeeds {
+    @visits.row((id, sent.seq)) == result
+      and (old @machines).row(id) is some(was)
+      and visits.records(result, sent, was)
+  }
+
   var machine = @machine(id)
   if sent.seq != machine.seq + 1 { fail Refusal.bad_seq }
   if sent.seal is some(seal) and @bags.has(seal) { fail Refusal.seal_used }

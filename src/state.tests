@@ -226,3 +226,18 @@ test "the rules refuse a count that's judged against another tolerance" {
   expect rule_broken_by_count(300, 100).contains("its machine's tolerance")
   expect rule_broken_by_count(301, 201).contains("its machine's tolerance")
 }
+
+test "the caps are the spec's, and no table has a lower one of its own" {
+  spec_caps = Caps {
+    machines: 2000,
+    machines_per_driver: 500,
+    visits: 500_000,
+    visits_per_machine: 10_000,
+  }
+
+  expect Caps {} == spec_caps
+
+  state = State {}
+  expect state.machines.max_rows >= 2000
+  expect state.visits.max_rows >= 500_000 and state.bags.max_rows >= 500_000
+}

@@ -7,7 +7,7 @@ import ./callers { Allowed, Drivers, ManagersAndDrivers }
 import ./machines { Machine }
 import ./refusals { Refusal, as_error }
 import ./slots { Outcome, Refill }
-import ./state { database }
+import ./state { State, database }
 import ./values { CashMeter, ItemMeter, Items, Seq }
 import ./visits { Line, Submission, Visit }
 
@@ -79,6 +79,8 @@ fn submit(
   body: http.Body,
   id: Later<Text>,
 ) -> Response {
+  claim before State.add_visit(caps: caps) { caps.are_as_specified() }
+
   sent = read_submission(body)
   machine_id = id.read()
   database.write(request, caller.by, (state, _) => as_error(() => {

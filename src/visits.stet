@@ -23,8 +23,34 @@ spec fn accounts_for(line: Line, slot: Slot) -> Bool {
     == line.outcome.stock
 }
 
+// Whether a submission passes R2, R3 and R5.
+pub spec fn is_valid_for(sent: Submission, machine: Machine) -> Bool {
+  machine.is_named_once_by(sent.refills)
+    and (sent.cash_meter - machine.cash_meter).floor_mod(100_000_000) < 50_000_000
+    and every slot in machine.slots {
+      sent.refills.get(slot.slot) is some(refill) and suits(refill, slot)
+    }
+}
+
+spec fn suits(refill: Refill, slot: Slot) -> Bool {
+  (refill.meter - slot.meter).floor_mod(1_000_000) < 500_000
+    and refill.removed <= refill.found <= slot.capacity
+    and refill.found - refill.removed + refill.added <= slot.capacity
+}
+
+// Whether a visit has just the fields that were sent, with each slot's under its own name.
+pub spec fn records(visit: Visit, sent: Submission, machine: Machine) -> Bool {
+  visit.cash_meter == sent.cash_meter
+    and visit.seal == sent.seal
+    and sent.refills.size == machine.slots.size
+    and visit.lines.size == machine.slots.size
+    and every at, slot in machine.slots { sent.refills.get(slot.slot) == visit.lines[at].refill }
+}
+
 // Works out what a submission comes to, or refuses it.
 pub fn assess(machine: Machine, sent: Submission) -> Visit {
+  claim succeeds == is_valid_for(sent, machine)
+  claim if succeeds { records(result, sent, machine) }
   claim if succeeds {
     result.lines.size == machine.slots.size
       and every at, line in result.lines { accounts_for(line, machine.slots[at]) }
@@ -114,6 +140,8 @@ pub fn Visit.apply_to(self, edit machine: Machine) -> Int {
 
 // Whether `sent` repeats this visit to the machine, with its slots in any order.
 pub fn Visit.is_repeated_by(self, sent: Submission, machine: Machine) -> Bool {
+  claim result == records(self, sent, machine)
+
   sent.cash_meter == @cash_meter
     and sent.seal == @seal
     and machine.in_slot_order(sent.refills) == some(@lines.map(line => line.refill))
