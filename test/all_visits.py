@@ -1,0 +1,60 @@
+#!/usr/bin/env python3
+"""Reaches the cap of 500,000 visits in all. Each is as small as can be, so that this is quick enough
+for every change. slow/full.py does it with the largest."""
+import os
+import socket
+import sys
+
+sys.path.insert(0, os.path.join(os.path.dirname(os.path.abspath(__file__)), "support"))
+from server import DRIVERS, PORT, Client, machine, start, timed, token
+
+MACHINES, VISITS_EACH, BATCH = 250, 2000, 20
+
+
+def visit_body(seq):
+    slot = '{"slot":"A","meter":0,"found":0,"removed":0,"added":0}'
+    return f'{{"seq":{seq},"cashMeter":{seq},"seal":null,"slots":[{slot}]}}'
+
+
+def request(number, seq):
+    body = visit_body(seq)
+    return (
+        f"POST /machines/m{number}/visits HTTP/1.1\r\nhost: 127.0.0.1\r\n"
+        f"authorization: Bearer {token(DRIVERS[0])}\r\ncontent-length: {len(body)}\r\n\r\n{body}"
+    )
+
+
+def expect_created(connection, count):
+    """Reads this many replies, each of which is 201 and ends with its list of slots."""
+    replies = b""
+    while replies.count(b"}]}") < count:
+        more = connection.recv(1 << 16)
+        replies += more
+        assert more and b'"error"' not in replies, replies[-300:]
+    assert replies.count(b"HTTP/1.1 201") == count, replies[-300:]
+
+
+def fill():
+    """Every machine has a batch of calls waiting at once, so that they share the disk's syncs."""
+    connections = [socket.create_connection(("127.0.0.1", PORT), 60) for _ in range(MACHINES)]
+    for first in range(1, VISITS_EACH + 1, BATCH):
+        for number, connection in enumerate(connections):
+            connection.sendall("".join(request(number, first + i) for i in range(BATCH)).encode())
+        for connection in connections:
+            expect_created(connection, BATCH)
+
+
+server = start()
+try:
+    manager = Client("manager")
+    slots = [{"slot": "A", "capacity": 1, "stock": 0, "meter": 0}]
+    for number in range(MACHINES + 1):
+        manager.post("/machines", {**machine(f"m{number}", DRIVERS[0]), "slots": slots}, 201)
+    timed("visits", fill)
+
+    driver = Client(DRIVERS[0])
+    refused = driver.send("POST", f"/machines/m{MACHINES}/visits", visit_body(1), 409)
+    assert refused == {"error": "limit"}
+    driver.send("POST", "/machines/m0/visits", visit_body(VISITS_EACH), 200)
+finally:
+    server.kill()
