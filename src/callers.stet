@@ -70,11 +70,22 @@ pub Allowed<A: Audience> is verbs.Caller<Text> {
   checks = Role.all.filter(role => not A.roles.has(role)).map(role => role.name)
 
   fn admit(take by: SignedIn<Text>, given: Given, edit _tx: verbs.NoDatabase) -> Allowed<A> {
+    claim if succeeds {
+      result.by.id == (old by).id
+        and result.by.id.starts_with(result.role.name)
+        and A.roles.has(result.role)
+    }
+
     role = role_of(by.id) else fail Refusal.forbidden.error()
     if not A.roles.has(role) { fail Refusal.forbidden.error() }
     _ = given.request.any_sent().body()  // This fails if the body is too long, even in a GET.
     Allowed { by, role }
   }
+}
+
+// Whether the machine exists, and the caller is a manager or its driver now (R1).
+pub spec fn Allowed.reaches<A>(self, stored: Machine?) -> Bool {
+  stored is some(machine) and (@role == :manager or @by.id == machine.driver)
 }
 
 // Refuses a caller who is neither a manager nor the machine's driver now.

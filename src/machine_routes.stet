@@ -66,11 +66,15 @@ fn create(caller: Allowed<Managers>, request: Request, body: http.Body) -> Respo
 }
 
 fn show(caller: Allowed<ManagersAndDrivers>, request: Request, id: Str) -> MachineAnswer {
-  database.read(request, state => as_error(() => {
-    machine = state.machine(id)
-    caller.check_reaches(machine)
-    answer(id, machine)
-  }))
+  database.read(request, state => {
+    claim succeeds == caller.reaches(state.machines.row(id))
+
+    as_error(() => {
+      machine = state.machine(id)
+      caller.check_reaches(machine)
+      answer(id, machine)
+    })
+  })
 }
 
 data Wanted { after: Id? }
@@ -83,6 +87,10 @@ fn list(
 ) -> Page<MachineAnswer> {
   after: Str = wanted.after else ""
   database.read(request, state => {
+    claim if succeeds and caller.role != :manager {
+      every item in result.items { state.machines.row(item.id)?.driver == caller.by.id }
+    }
+
     rows = if caller.role == :manager {
       state.machines.all().after(after).limit(lists.rows_to_read).to_list()
     } else {

@@ -20,6 +20,15 @@ pub State is saved_state.Stored {
       tx.keeps_rule("a machine keeps its tolerance, slots and opening stock", setups_stay)
     proved require kept_setups
 
+    only_drivers_move = machines.all_changes(before.machines, (_, old_machine, new_machine) => {
+      was = old_machine else return true
+      machine = new_machine else return true
+      machine.driver == was.driver or machine == Machine { ..was, driver: machine.driver }
+    })
+
+    kept_the_rest = tx.keeps_rule("a reassignment changes nothing else", only_drivers_move)
+    proved require kept_the_rest
+
     // A proof starts from any rows at all, so this says that no change overfills a machine.
     stock_fits = machines.all_changes(before.machines, (_, was, machine) => {
       is_overfull(was) or not is_overfull(machine)
@@ -172,8 +181,7 @@ fn is_worked_out_from(visit: Visit, was: Machine) -> Bool {
 // Whether a machine has taken the visit's readings and stocks, and added it to its totals.
 fn is_booked(visit: Visit, was: Machine, machine: Machine) -> Bool {
   Visit { cash_meter, seal, metered, lines, .. } = visit
-  machine.driver == was.driver
-    and machine.cash_meter == cash_meter
+  machine.cash_meter == cash_meter
     and machine.cash.metered == was.cash.metered + metered
     and machine.cash.unbagged == (if seal is none { was.cash.unbagged + metered } else { 0 })
     and machine.products.added == was.products.added + lines.sum(line => line.refill.added)

@@ -179,7 +179,6 @@ test "the rules refuse a visit that's worked out or booked wrongly" {
       visit => visit.lines[0].outcome = Outcome { sold: 1, missing: -1, stock: 5 },
       _ => {},
     ),
-    rule_broken_by_visit(_ => {}, machine => machine.driver = "dee"),
     rule_broken_by_visit(_ => {}, machine => machine.cash_meter = 0),
     rule_broken_by_visit(_ => {}, machine => machine.slots[0].meter = 1),
     rule_broken_by_visit(_ => {}, machine => { _ = machine.cash.collect(5, has_seal: false) }),
@@ -193,6 +192,16 @@ test "the rules refuse a visit that's worked out or booked wrongly" {
   ] {
     expect broken.contains("follow its visits")
   }
+}
+
+test "the rules refuse a reassignment that comes with a reset or a visit" {
+  with_reset = rule_broken_by_edit(with_counted_bag(), machine => {
+    machine.driver = "dee"
+    machine.cash_meter = 0
+  })
+
+  with_visit = rule_broken_by_visit(_ => {}, machine => machine.driver = "dee")
+  expect with_reset.contains("a reassignment") and with_visit.contains("a reassignment")
 }
 
 test "the rules refuse a bag that no new visit sealed" {

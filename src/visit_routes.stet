@@ -83,23 +83,39 @@ fn submit(
 
   sent = read_submission(body)
   machine_id = id.read()
-  database.write(request, caller.by, (state, _) => as_error(() => {
-    machine = state.machine(machine_id)
-    caller.check_reaches(machine)
-    if state.visit_repeated_by(machine_id, sent) is some(stored) {
-      return http.json_of(200, answer(machine_id, machine, sent.seq, stored))
+  database.write(request, caller.by, (state, _) => {
+    claim if succeeds { caller.reaches((old state).machines.row(machine_id)) }
+
+    // Once a visit is stored, only its repeat is accepted under that seq, and that changes nothing.
+    claim if (old state).visits.row((machine_id, sent.seq)) is some(stored)
+        and (old state).machines.row(machine_id) is some(machine)
+        and caller.reaches(machine) {
+      succeeds == visits.records(stored, sent, machine)
+        and if succeeds { result.status == 200 and identical(state, old state) }
     }
 
-    http.json_of(201, answer(machine_id, machine, sent.seq, state.add_visit(machine_id, sent)))
-  }))
+    as_error(() => {
+      machine = state.machine(machine_id)
+      caller.check_reaches(machine)
+      if state.visit_repeated_by(machine_id, sent) is some(stored) {
+        return http.json_of(200, answer(machine_id, machine, sent.seq, stored))
+      }
+
+      http.json_of(201, answer(machine_id, machine, sent.seq, state.add_visit(machine_id, sent)))
+    })
+  })
 }
 
 fn show(caller: Allowed<ManagersAndDrivers>, request: Request, id: Str, seq: Str) -> VisitAnswer {
-  database.read(request, state => as_error(() => {
-    machine = state.machine(id)
-    number = values.number_named(seq) else fail Refusal.not_found
-    visit = state.visits.get((id, number)) else fail Refusal.not_found
-    caller.check_reaches(machine)
-    answer(id, machine, number, visit)
-  }))
+  database.read(request, state => {
+    claim if succeeds { caller.reaches(state.machines.row(id)) }
+
+    as_error(() => {
+      machine = state.machine(id)
+      number = values.number_named(seq) else fail Refusal.not_found
+      visit = state.visits.get((id, number)) else fail Refusal.not_found
+      caller.check_reaches(machine)
+      answer(id, machine, number, visit)
+    })
+  })
 }
