@@ -1,15 +1,17 @@
 // Runs generated calls on the server and on a plain model, and compares them after each (P5).
 // The model is written from the spec. It keeps no totals, and calls none of the server's code.
-import json
-import server/scenarios { Reply, kill, start }
-import ./scene { caller, dan, m2, meg, outcome, with_server }
+import json { Json }
+import server/scenarios { TestClient, kill, start }
+import ./scene { caller, meg, outcome, whole, with_server }
 
 with scenarios
 
 // Each choice has few values, so that calls often meet, and includes some that are refused.
 table Sale | items: Int {
   nothing  | 0
+  one      | 1
   few      | 3
+  many     | 40
   most     | 499_999
   misread  | 500_000
 }
@@ -17,160 +19,309 @@ table Sale | items: Int {
 table Takings | cents: Int {
   nothing     | 0
   coins       | 150
+  plenty      | 12_345
   most        | 49_999_999
   misread     | 50_000_000
 }
-
-type Seal = s1 | s2 | s3
-type Counter = cat | col | cy
-type Target = first | second
 
 table Work   | found: Int | removed: Int | added: Int {
   topped_up  | 2          | 0            | 6
   emptied    | 7          | 7            | 0
   swapped    | 4          | 1            | 2
+  left_alone | 3          | 0            | 0
   overfilled | 8          | 0            | 1  // Only slot B has room for this.
 }
 
+// How far a count is from what's expected: so many times the tolerance, and so many cents more.
+table Miss    | tolerances: Int | cents: Int {
+  exact       | 0               | 0
+  barely_low  | -1              | 0
+  barely_high | 1               | 0
+  too_low     | -1              | -1
+  too_high    | 1               | 1
+  far_low     | 0               | -100_000_000
+  far_high    | 0               | 15_000_000
+}
+
+// The two machines differ in everything, so that one's figures can't stand in for the other's.
+table Target | tolerance: Int | cash_meter: Int | stock_b: Int | stock_a: Int {
+  first      | 5              | 0               | 5            | 8
+  second     | 250            | 99_999_900      | 10           | 1
+}
+
+type Seal = s1 | s2 | s3
+type Counter = cat | col | cy
+type Driver = dan | dee
 type Offset = Int where -6 <= it <= 6
+type Age = Int where 0 <= it <= 2
+
+// What differs when a stored visit is sent again. The first two are retries.
+type Difference = nothing | slot_order | cash_meter | seal | swapped_slots | skipped_seq
 
 type Action =
-  | visit(Target, Sale, Work, Takings, Seal?)
+  | visit(Target, (Sale, Work), (Sale, Work), Takings, Seal?)  // to slots B and A
+  | resend(Target, Age, Driver, Difference)
+  | assign(Target, Driver)
   | reset(Target)
-  | count(Seal, Counter, Offset)
+  | count(Seal, Counter, Miss)
   | settle(Seal, Offset)
   | crash
 
 type Actions = List<Action> where it.size <= 16
 
-const tolerance = 5
+// These have the shapes of the spec's bodies and answers, so that whole replies can be compared.
+data Slot { slot: Text, capacity: Int, stock: Int, meter: Int }
 
-data ModelVisit {
-  machine: Target,
+data Machine {
+  id: Text,
+  driver: Text,
+  tolerance: Int,
+  cash_meter: Int,
+  slots: List<Slot>,
+  seq: Int,
+}
+
+Machine is Json { casing = :camel }
+
+data Line {
+  slot: Text,
+  meter: Int,
+  found: Int,
+  removed: Int,
+  added: Int,
   sold: Int,
   missing: Int,
-  work: Work,
+  stock: Int,
+}
+
+data Visit {
+  machine: Text,
+  driver: Text,
+  seq: Int,
+  cash_meter: Int,
+  seal: Text?,
   metered: Int,
-  is_sealed: Bool,
+  slots: List<Line>,
 }
 
-data ModelBag {
-  machine: Target,
+Visit is Json {
+  casing = :camel
+  writes_null = true
+}
+
+data Count { counter: Text, coins: Map<Text, Int>, total: Int }
+
+data Bag {
+  seal: Text,
+  state: Text,
+  machine: Text,
+  seq: Int,
   expected: Int,
-  state: Text = "sealed",
-  counters: List<Counter> = [],
+  counts: List<Count> = [],
   accepted: Int? = none,
+  variance: Int? = none,
+  note: Text? = none,
 }
 
-// The readings are how far a machine's meters are past their first ones. Both slots get the same
-// work.
-data Model {
-  readings: Map<Target, (Int, Int)> = Map(),
-  visits: List<ModelVisit> = [],
-  bags: Map<Seal, ModelBag> = Map(),
+Bag is Json { writes_null = true }
+
+data Model { machines: List<Machine>, visits: List<Visit> = [], bags: Map<Seal, Bag> = Map() }
+
+fn new_machine(target: Target) -> Machine {
+  Machine {
+    id: target.name,
+    driver: "driver-dan",
+    tolerance: target.tolerance,
+    cash_meter: target.cash_meter,
+    slots: [
+      Slot { slot: "B", capacity: 10, stock: target.stock_b, meter: 0 },
+      Slot { slot: "A", capacity: 8, stock: target.stock_a, meter: 100 },
+    ],
+    seq: 0,
+  }
 }
 
-fn Model.visits_to(self, machine: Target) -> List<ModelVisit> {
-  @visits.filter(visit => visit.machine == machine)
+fn Model.visits_to(self, target: Target) -> List<Visit> {
+  @visits.filter(visit => visit.machine == target.name)
 }
 
-fn Model.stock(self, machine: Target) -> Int {
-  last = @visits_to(machine).last() else return 13
-  2 * (last.work.found - last.work.removed + last.work.added)
-}
-
-fn Model.unbagged(self, machine: Target) -> Int {
+fn Model.unbagged(self, target: Target) -> Int {
   var cents = 0
-  for visit in @visits_to(machine) {
-    cents = if visit.is_sealed { 0 } else { cents + visit.metered }
+  for visit in @visits_to(target) {
+    cents = if visit.seal is none { cents + visit.metered } else { 0 }
   }
 
   cents
 }
 
-fn slots_json(items: Int, work: Work) -> List<Text> {
-  [("A", 100), ("B", 0)].map(((slot, first_reading)) => {
+// The body of a visit, which has only the fields that a driver submits.
+fn submission(visit: Visit) -> Text {
+  slots = visit.slots.map(line => {
     json.object()
-      .put("slot", slot)
-      .put("meter", (first_reading + items) % 1_000_000)
-      .put("found", work.found)
-      .put("removed", work.removed)
-      .put("added", work.added)
+      .put("slot", line.slot)
+      .put("meter", line.meter)
+      .put("found", line.found)
+      .put("removed", line.removed)
+      .put("added", line.added)
       .finish()
   })
-}
 
-fn post_readings(
-  client: scenarios.TestClient,
-  path: Str,
-  take body: json.Writer,
-  readings: (Int, Int),
-  work: Work,
-) -> Reply {
-  sent = body.put("cashMeter", readings.1 % 100_000_000).finish().trim_suffix("}")
+  body = json.object().put("seq", visit.seq).put("cashMeter", visit.cash_meter)
+  body.opt_text("seal", visit.seal).finish().trim_suffix("}")
     + `,"slots":[`
-    + slots_json(readings.0, work).join(",")
+    + slots.join(",")
     + "]}"
-  client.post(path, sent)
 }
 
-fn Model.visit(edit self, machine: Target, sale: Sale, work: Work, takings: Takings, seal: Seal?) {
-  (items, cents) = @readings.get(machine) else (0, 0)
-  readings = (items + sale.items, cents + takings.cents)
-  body =
-    json.object().put("seq", @visits_to(machine).size + 1).opt_text("seal", seal.map(it => "{it}"))
-  reply = post_readings(dan(), "/machines/{machine}/visits", body, readings, work)
+fn line_for(slot: Slot, sale: Sale, work: Work) -> Line {
+  Line {
+    slot: slot.slot,
+    meter: (slot.meter + sale.items) % 1_000_000,
+    found: work.found,
+    removed: work.removed,
+    added: work.added,
+    sold: sale.items,
+    missing: slot.stock - sale.items - work.found,
+    stock: work.found - work.removed + work.added,
+  }
+}
 
-  expected = if seal is some(name) and @bags.has(name) {
-    "409 seal_used"
-  } else if sale == :misread or takings == :misread {
-    "422 bad_meter"
-  } else if work == :overfilled {
-    "422 bad_stock"
+fn Model.visit(edit self, target: Target, jobs: [(Sale, Work)], takings: Takings, seal: Seal?) {
+  var machine = @machines[Int(target)]
+  visit = Visit {
+    machine: machine.id,
+    driver: machine.driver,
+    seq: @visits_to(target).size + 1,
+    cash_meter: (machine.cash_meter + takings.cents) % 100_000_000,
+    seal: seal.map(it => "{it}"),
+    metered: takings.cents,
+    slots: List.filled_by(2, at => line_for(machine.slots[at], jobs[at].0, jobs[at].1)),
+  }
+
+  sent = submission(Visit { ..visit, slots: visit.slots.reversed() })
+  reply = caller(machine.driver).post("/machines/{target}/visits", sent)
+  if seal is some(name) and @bags.has(name) {
+    expect outcome(reply) == "409 seal_used"
+  } else if takings == :misread or jobs.any(job => job.0 == :misread) {
+    expect outcome(reply) == "422 bad_meter"
+  } else if jobs[1].1 == :overfilled {
+    expect outcome(reply) == "422 bad_stock"
   } else {
-    "201"
+    expect whole(reply) == "201 {json.encode(visit)}"
+    if seal is some(name) {
+      expected = @unbagged(target) + takings.cents
+      @bags[name] = Bag {
+        seal: name.name,
+        state: "sealed",
+        machine: machine.id,
+        seq: visit.seq,
+        expected,
+      }
+    }
+
+    machine.seq = visit.seq
+    machine.cash_meter = visit.cash_meter
+    for at, line in visit.slots {
+      machine.slots[at].meter = line.meter
+      machine.slots[at].stock = line.stock
+    }
+
+    @machines[Int(target)] = machine
+    @visits.push(visit)
   }
-
-  expect outcome(reply) == expected
-  if expected != "201" { return }
-
-  if seal is some(name) {
-    @bags[name] = ModelBag { machine, expected: @unbagged(machine) + takings.cents }
-  }
-
-  sold = 2 * sale.items
-  missing = @stock(machine) - sold - 2 * work.found
-  is_sealed = seal is not none
-  @visits.push(ModelVisit { machine, sold, missing, work, metered: takings.cents, is_sealed })
-  @readings[machine] = readings
 }
 
-fn Model.count(edit self, seal: Seal, counter: Counter, offset: Offset) {
-  // A bag may expect more than a count can hold, so such a one is counted as empty.
-  wanted = (@bags.get(seal)?.expected else 0) + offset
-  total = if 0 <= wanted <= 100_000 { wanted } else { 0 }
-  reply =
-    caller("counter-{counter}").post("/bags/{seal}/counts", `{"coins":{"1":` + "{total}" + "}}")
+fn Model.resend(self, target: Target, age: Age, driver: Driver, difference: Difference) {
+  visits = @visits_to(target)
+  if visits.is_empty() { return }
+  stored = visits.reversed()[age % visits.size]
+  var sent = copy stored
+  match difference {
+    :nothing => {}
+    :slot_order => sent.slots.reverse()
+    :cash_meter => sent.cash_meter = (sent.cash_meter + 1) % 100_000_000
+    :seal => sent.seal = if sent.seal is none { "other" } else { none }
+    :swapped_slots => {
+      sent.slots[0].slot = "A"
+      sent.slots[1].slot = "B"
+    }
+    :skipped_seq => sent.seq = visits.size + 2
+  }
 
+  reply = caller("driver-{driver}").post("/machines/{target}/visits", submission(sent))
+  if @machines[Int(target)].driver != "driver-{driver}" {
+    expect outcome(reply) == "403 forbidden"
+  } else if in_name_order(sent) == in_name_order(stored) {
+    expect whole(reply) == "200 {json.encode(stored)}"
+  } else {
+    expect outcome(reply) == "409 bad_seq"
+  }
+}
+
+fn in_name_order(visit: Visit) -> Text {
+  submission(Visit { ..visit, slots: visit.slots.sorted_by(line => line.slot[..]) })
+}
+
+fn Model.assign(edit self, target: Target, driver: Driver) {
+  edit machine = @machines[Int(target)]
+  machine.driver = "driver-{driver}"
+  reply =
+    meg().post("/machines/{target}/driver", json.object().put("driver", machine.driver).finish())
+  expect whole(reply) == "200 {json.encode(machine)}"
+}
+
+// Every meter is then about to wrap.
+fn Model.reset(edit self, target: Target) {
+  edit machine = @machines[Int(target)]
+  machine.cash_meter = 99_999_990
+  machine.slots[0].meter = 999_998
+  machine.slots[1].meter = 999_999
+  sent = `{"cashMeter":99999990,"slots":[{"slot":"A","meter":999999},{"slot":"B","meter":999998}]}`
+  expect whole(meg().post("/machines/{target}/reset", sent)) == "200 {json.encode(machine)}"
+}
+
+fn Bag.close(edit self, state: Str, accepted: Int) {
+  @state = state
+  @accepted = accepted
+  @variance = accepted - @expected
+}
+
+fn Bag.seen_by(self, name: Str) -> Text {
+  if name == "manager-meg" or (@accepted is not none and @counts.any(it => it.counter == name)) {
+    return json.encode(self)
+  }
+
+  json.object().put("seal", @seal).put("state", @state).finish().trim_suffix("}")
+    + `,"machine":null,"seq":null,"expected":null,"counts":null,`
+    + `"accepted":null,"variance":null,"note":null}`
+}
+
+fn Model.count(edit self, seal: Seal, counter: Counter, miss: Miss) {
+  name = "counter-{counter}"
   edit bag = @bags.get(seal) else {
-    expect outcome(reply) == "404 not_found"
+    expect outcome(caller(name).post("/bags/{seal}/counts", `{"coins":{}}`)) == "404 not_found"
     return
   }
 
+  // A bag may expect more than these two piles can hold, and then it's counted short.
+  tolerance = (Target.from_name(bag.machine) else panic("a bag has a machine")).tolerance
+  total = (bag.expected + miss.tolerances * tolerance + miss.cents).clamp(0, 20_000_000)
+  coins = Map.of_pairs([(Text("200"), total / 200), (Text("1"), total % 200)])
+  reply = caller(name).post("/bags/{seal}/counts", `{"coins":` + json.encode(coins) + "}")
+
   if bag.state != "sealed" and bag.state != "recount" {
     expect outcome(reply) == "409 wrong_state"
-  } else if bag.counters.has(counter) {
+  } else if bag.counts.any(count => count.counter == name) {
     expect outcome(reply) == "409 already_counted"
   } else {
-    bag.counters.push(counter)
+    bag.counts.push(Count { counter: name, coins, total })
     if (total - bag.expected).abs() <= tolerance {
-      bag.state = "balanced"
-      bag.accepted = total
+      bag.close("balanced", total)
     } else {
       bag.state = if bag.state == "sealed" { "recount" } else { "disputed" }
     }
 
-    expect reply.status() == 201 and (reply.json_at("expected") == "null") == (bag.accepted is none)
+    expect whole(reply) == "201 {bag.seen_by(name)}"
   }
 }
 
@@ -182,87 +333,107 @@ fn Model.settle(edit self, seal: Seal, amount: Int) {
     return
   }
 
-  expect outcome(reply) == if bag.accepted is none { "200" } else { "409 wrong_state" }
   if bag.accepted is none {
-    bag.state = "settled"
-    bag.accepted = amount
+    bag.close("settled", amount)
+    bag.note = "n"
+    expect whole(reply) == "200 {json.encode(bag)}"
+  } else {
+    expect outcome(reply) == "409 wrong_state"
   }
 }
 
-fn Model.check_report(self, machine: Target) {
-  report = meg().get("/machines/{machine}/report")
-  visits = @visits_to(machine)
+fn Model.check_report(self, target: Target) {
+  report = meg().get("/machines/{target}/report")
+  visits = @visits_to(target)
+  lines = visits.flat_map(visit => visit.slots)
   products = ["opening", "added", "removed", "sold", "missing", "stock"].map(
     name => report.int_at("products.{name}")
   )
   expect products == [
-    13,
-    visits.sum(visit => 2 * visit.work.added),
-    visits.sum(visit => 2 * visit.work.removed),
-    visits.sum(visit => visit.sold),
-    visits.sum(visit => visit.missing),
-    @stock(machine),
+    target.stock_a + target.stock_b,
+    lines.sum(line => line.added),
+    lines.sum(line => line.removed),
+    lines.sum(line => line.sold),
+    lines.sum(line => line.missing),
+    @machines[Int(target)].slots.sum(slot => slot.stock),
   ]
 
-  bags = @bags.values().filter(bag => bag.machine == machine)
+  bags = @bags.values().filter(bag => bag.machine == target.name)
   cash = ["metered", "unbagged", "open", "accepted", "variance"].map(
     name => report.int_at("cash.{name}")
   )
   expect cash == [
     visits.sum(visit => visit.metered),
-    @unbagged(machine),
+    @unbagged(target),
     bags.filter(bag => bag.accepted is none).sum(bag => bag.expected),
     bags.sum(bag => bag.accepted else 0),
-    bags.sum(bag => (bag.accepted else bag.expected) - bag.expected),
+    bags.sum(bag => bag.variance else 0),
   ]
 
   expect products[0] + products[1] - products[2] - products[3] - products[4] == products[5]
   expect cash[0] == cash[1] + cash[2] + cash[3] - cash[4]
 }
 
-fn Model.check_bags_seen_by(self, counter: Counter) {
-  listed = caller("counter-{counter}").get("/bags")
-  expect listed.int_at("items.size") == @bags.size
-  for at, seal in Seal.all.filter(seal => @bags.has(seal)) {
-    bag = @bags.get(seal) else panic("it was just found")
-    is_revealed = bag.accepted is not none and bag.counters.has(counter)
-    expect listed.text_at("items.{at}.state") == bag.state
-    expect listed.json_at("items.{at}.expected")
-      == if is_revealed { "{bag.expected}" } else { "null" }
+fn page_of(items: [Text]) -> Text { `200 {"items":[` + items.join(",") + `],"next":null}` }
+
+fn Model.check_machines_seen_by(self, name: Str) {
+  seen = @machines.filter(machine => name == "manager-meg" or machine.driver == name)
+  expect whole(caller(name).get("/machines")) == page_of(seen.map(machine => json.encode(machine)))
+}
+
+fn Model.check_visits_seen_by(self, name: Str) {
+  for visit in @visits {
+    reply = caller(name).get("/machines/{visit.machine}/visits/{visit.seq}")
+    if @machines.any(machine => machine.id == visit.machine and machine.driver == name) {
+      expect whole(reply) == "200 {json.encode(visit)}"
+    } else {
+      expect outcome(reply) == "403 forbidden"
+    }
+  }
+}
+
+fn Model.check_bags_seen_by(self, name: Str) {
+  bags = @bags.values().sorted_by(bag => bag.seal[..])
+  expect whole(caller(name).get("/bags")) == page_of(bags.map(bag => bag.seen_by(name)))
+  for state in ["sealed", "recount", "disputed", "balanced", "settled"] {
+    matching = bags.filter(bag => bag.state == state).map(bag => bag.seen_by(name))
+    expect whole(caller(name).get("/bags?state={state}")) == page_of(matching)
   }
 }
 
 fn play(actions: [Action]) {
   with_server(() => {
-    for machine in Target.all {
-      setup =
-        m2.replace("m2", machine.name).replace(`"tolerance":0`, `"tolerance":` + "{tolerance}")
-      expect meg().post("/machines", setup).status() == 201
+    var model = Model { machines: Target.all.map(target => new_machine(target)) }
+    for machine in model.machines {
+      expect whole(meg().post("/machines", json.encode(machine))) == "201 {json.encode(machine)}"
     }
 
-    var model = Model {}
     for action in actions {
       match action {
-        :visit(machine, sale, work, takings, seal) =>
-          model.visit(machine, sale, work, takings, seal)
-        :count(seal, counter, offset) => model.count(seal, counter, offset)
+        :visit(target, at_b, at_a, takings, seal) =>
+          model.visit(target, [at_b, at_a], takings, seal)
+        :resend(target, age, driver, difference) => model.resend(target, age, driver, difference)
+        :assign(target, driver) => model.assign(target, driver)
+        :reset(target) => model.reset(target)
+        :count(seal, counter, miss) => model.count(seal, counter, miss)
         :settle(seal, offset) => model.settle(seal, 150 + offset)
-        :reset(machine) => {
-          readings = (999_899, 99_999_990)  // Both are about to wrap.
-          path = "/machines/{machine}/reset"
-          expect post_readings(meg(), path, json.object(), readings, :emptied).status() == 200
-          model.readings[machine] = readings
-        }
         :crash => {
           kill()
           start([])
         }
       }
 
-      for machine in Target.all { model.check_report(machine) }
+      model.check_machines_seen_by("manager-meg")
+      for target in Target.all { model.check_report(target) }
     }
 
-    for counter in Counter.all { model.check_bags_seen_by(counter) }
+    for driver in Driver.all {
+      model.check_machines_seen_by("driver-{driver}")
+      model.check_visits_seen_by("driver-{driver}")
+    }
+
+    model.check_bags_seen_by("manager-meg")
+    for counter in Counter.all { model.check_bags_seen_by("counter-{counter}") }
   })
 }
 
@@ -271,15 +442,27 @@ test "the server agrees with the model" (actions: Actions) {
   play(actions)
 }
 
+const sealing: List<Action> = [
+  :visit(:first, (:few, :swapped), (:one, :topped_up), :coins, :s1),
+  :visit(:first, (:many, :overfilled), (:few, :emptied), :coins, :s2),
+  :visit(:second, (:nothing, :topped_up), (:most, :left_alone), :plenty, none),
+  :visit(:second, (:one, :emptied), (:nothing, :swapped), :nothing, :s3),
+]
+
 // Generated calls seldom seal a bag and then count it twice, so these begin with every bag sealed.
 test "the server agrees with the model once there are bags" (actions: Actions) {
   set_time_limit(120s)
-  sealing: List<Action> = [
-    :visit(:first, :few, :swapped, :coins, :s1),
-    :visit(:first, :few, :emptied, :coins, :s2),
-    :visit(:second, :nothing, :topped_up, :nothing, :s3),
-    :count(:s2, :cat, 6),
-  ]
+  play(sealing + [:count(:s2, :cat, :too_high)] + actions)
+}
 
-  play(sealing + actions)
+test "after a reassignment and a reset, every kind of count and resent visit agrees with the model" {
+  set_time_limit(120s)
+  miss = each(Miss.all)
+  resends = Difference.all.map(difference => Action.resend(:second, 1, :dee, difference))
+  play(
+    sealing
+      + [:assign(:second, :dee), :reset(:second), :resend(:second, 0, :dan, :nothing)]
+      + resends
+      + [:count(:s3, :cat, miss), :count(:s1, :col, miss)]
+  )
 }
