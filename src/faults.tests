@@ -1,7 +1,7 @@
 // What survives a crash or a bad disk (P6), and calls that are made at the same time (P7).
 import tasks
 import server/scenarios { Reply, power_loss, start }
-import ./scene { caller, cat, dan, m1, m1_visit, meg, outcome, visit, with_server }
+import ./scene { caller, cat, dan, dee, m1, m1_visit, m2, meg, outcome, visit, with_server }
 
 with scenarios
 
@@ -45,6 +45,104 @@ test "whatever fails, a bag and its machine's report close together" {
     expect cat().get("/bags?state=balanced").int_at("items.size") == if is_closed { 1 } else { 0 }
     expect (cash_of("m1", "open"), cash_of("m1", "accepted"))
       == if is_closed { (0, 600) } else { (600, 0) }
+  })
+}
+
+// Checks that m2 is just `expected`, and is in the list of its own driver and of no other.
+fn expect_m2(expected: Str) {
+  expect meg().get("/machines/m2").body == expected
+  for name in ["driver-dan", "driver-dee"] {
+    items = if expected.contains(name) { "[{expected}]" } else { "[]" }
+    expect caller(name).get("/machines").json_at("items") == items
+  }
+}
+
+const new_m2 = m2.trim_suffix("}") + `,"seq":0}`
+
+test "whatever fails, a machine is created wholly or not at all" {
+  set_time_limit(120s)
+  with_server(() => {
+    reply = simulate(() => meg().post("/machines", m2))
+
+    is_stored = meg().get("/machines/m2").status() == 200
+    if reply.end is :status(201) { expect is_stored }
+    if is_stored {
+      expect_m2(new_m2)
+    } else {
+      expect dan().get("/machines").json_at("items") == "[]"
+    }
+
+    expect outcome(meg().post("/machines", m2)) == if is_stored { "409 exists" } else { "201" }
+    power_loss()
+    start([])
+    expect_m2(new_m2)
+    expect meg().get("/machines/m2/report").int_at("products.opening") == 13
+  })
+}
+
+// Sends a change to m2 with every fault, and checks that it leaves m2 as it was or else `changed`.
+fn change_m2_despite_faults(path: Str, body: Str, changed: Str) {
+  with_server(() => {
+    _ = meg().post("/machines", m2)
+    reply = simulate(() => meg().post(path, body))
+
+    is_stored = meg().get("/machines/m2").body != new_m2
+    if reply.end is :status(200) { expect is_stored }
+    expect_m2(if is_stored { changed } else { new_m2 })
+
+    expect meg().post(path, body).body == changed
+    power_loss()
+    start([])
+    expect_m2(changed)
+  })
+}
+
+test "whatever fails, a reassigned machine has one driver, and is in only their list" {
+  set_time_limit(120s)
+  changed = new_m2.replace("driver-dan", "driver-dee")
+  change_m2_despite_faults("/machines/m2/driver", `{"driver":"driver-dee"}`, changed)
+}
+
+test "whatever fails, a reset replaces all of the readings or none" {
+  set_time_limit(120s)
+  body = `{"cashMeter":7,"slots":[{"slot":"A","meter":8},{"slot":"B","meter":9}]}`
+  changed = new_m2
+    .replace(`"cashMeter":0`, `"cashMeter":7`)
+    .replace(`"meter":100`, `"meter":8`)
+    .replace(`"meter":0`, `"meter":9`)
+  change_m2_despite_faults("/machines/m2/reset", body, changed)
+}
+
+fn settle_550() -> Reply {
+  meg().post("/bags/S1/settle", `{"amount":550,"note":"short"}`)
+}
+
+// Checks that the bag, the lists and the report agree on whether `settle_550` has happened.
+fn expect_settled(is_settled: Bool) {
+  bag = meg().get("/bags/S1")
+  expect ["state", "accepted", "note"].map(name => bag.json_at(name)).join(" ")
+    == if is_settled { `"settled" 550 "short"` } else { `"sealed" null null` }
+  expect ["sealed", "settled"].map(state => meg().get("/bags?state={state}").int_at("items.size"))
+    == if is_settled { [0, 1] } else { [1, 0] }
+  expect ["open", "accepted", "variance"].map(total => cash_of("m1", total))
+    == if is_settled { [0, 550, -50] } else { [600, 0, 0] }
+}
+
+test "whatever fails, a settlement is booked with its bag, and only once" {
+  set_time_limit(120s)
+  with_server(() => {
+    _ = meg().post("/machines", m1)
+    _ = submit()
+    reply = simulate(() => settle_550())
+
+    is_settled = meg().get("/bags/S1").text_at("state") == "settled"
+    if reply.end is :status(200) { expect is_settled }
+    expect_settled(is_settled)
+
+    expect outcome(settle_550()) == if is_settled { "409 wrong_state" } else { "200" }
+    power_loss()
+    start([])
+    expect_settled(true)
   })
 }
 
