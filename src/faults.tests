@@ -180,3 +180,47 @@ test "of two counters and a manager at once, only one closes the bag" {
     expect cash_of("m1", "open") == 0 and cash_of("m1", "accepted") == 600
   })
 }
+
+test "of two machines created at once with one id, only one is stored" {
+  with_server(() => {
+    bodies = [copy m2, m2.replace("driver-dan", "driver-dee")]
+    expect outcomes_together(2, i => meg().post("/machines", bodies[i])) == ["201", "409 exists"]
+    expect [dan(), dee()].sum(driver => driver.get("/machines").int_at("items.size")) == 1
+  })
+}
+
+test "a counter who sends two counts at once gets only one guess" {
+  with_server(() => {
+    _ = meg().post("/machines", m1)
+    _ = submit()
+    outcomes = outcomes_together(2, _ => cat().post("/bags/S1/counts", `{"coins":{}}`))
+    expect outcomes == ["201", "409 already_counted"]
+    expect meg().get("/bags/S1").int_at("counts.size") == 1
+  })
+}
+
+test "a visit, a reassignment and a reset at once take effect in some order, and none is lost" {
+  with_server(() => {
+    _ = meg().post("/machines", m1)
+    replies = simulate(only: [], () => tasks.map_index(3, i => match i {
+      0 => submit()
+      1 => meg().post("/machines/m1/driver", `{"driver":"driver-dee"}`)
+      else =>
+        meg().post("/machines/m1/reset", `{"cashMeter":100,"slots":[{"slot":"A1","meter":0}]}`)
+    }))
+
+    // Each manager's reply shows whether the visit came before that change.
+    is_visited = replies[1].int_at("seq") == 1
+    is_reset_last = replies[2].int_at("seq") == 1
+    expect outcome(replies[0]) == if is_visited { "201" } else { "403 forbidden" }
+
+    machine = meg().get("/machines/m1")
+    expect machine.text_at("driver") == "driver-dee"
+    expect (machine.int_at("seq"), machine.int_at("cashMeter"), cash_of("m1", "metered"))
+      == match (is_visited, is_reset_last) {
+        (false, _) => (0, 100, 0)
+        (true, true) => (1, 100, 600)
+        (true, false) => (1, 500, 400)
+      }
+  })
+}
