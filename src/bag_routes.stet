@@ -1,9 +1,10 @@
 // The routes for bags. The claims on blind counting (R12) stand in each handler's own closure, so
-// that they cover its whole reply, refusals included, and its choice of caller.
+// that they cover its whole reply, refusals included, and its choice of caller. The claims above
+// each closure say that the handler learns nothing else from the store, and sends that reply.
 import error
 import json { Node }
 import server/http { Later, Request, Response }
-import server/saved_state { Database }
+import server/saved_state { Database, Store }
 import server/verbs { Verbs }
 import ./bag_views { BagView }
 import ./bags { Bag, BagState, Count }
@@ -42,6 +43,7 @@ fn answer<A>(caller: Allowed<A>, bag: Bag) -> BagView {
 }
 
 fn show(caller: Allowed<ManagersAndCounters>, request: Request, seal: Str) -> BagView {
+  claim never uses Store except [Database.read]
   claim Database.read.calls.size <= 1
   claim if succeeds {
     last Database<State>.read<BagView> returned view and identical(result, view)
@@ -62,6 +64,7 @@ data Wanted { after: Id?, state: BagState? }
 Wanted is http.Query { null_is_none = false }
 
 fn list(caller: Allowed<ManagersAndCounters>, request: Request, wanted: Wanted) -> Page<BagView> {
+  claim never uses Store except [Database.read]
   claim Database.read.calls.size <= 1
   claim if succeeds {
     last Database<State>.read<Page<BagView>> returned page and identical(result, page)
@@ -120,7 +123,8 @@ fn count(
   body: http.Body,
   seal: Later<Text>,
 ) -> Response {
-  claim Database.read never called and Database.write.calls.size <= 1
+  claim never uses Store except [Database.write]
+  claim Database.write.calls.size <= 1
   claim if succeeds {
     last Database<State>.write returned reply and identical(result, reply)
   }
