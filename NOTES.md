@@ -21,6 +21,10 @@
    they are, and a visit is never parted from its bag.
 6. Callers do only what their role allows, and a driver reaches only the machines that are theirs
    now.
+7. A machine's books follow its visits. Its `seq`, stock, product totals, metered and unbagged cash
+   move only with a stored visit, and every bag comes from one.
+8. A machine keeps the tolerance and slots that it was created with, and its bags are counted
+   against that tolerance. A reassignment changes only its driver, and a reset only its readings.
 
 ## Other rules
 - A string field with half a surrogate pair, such as `"\ud800"`, is `bad_field`.

@@ -35,17 +35,50 @@ Of four functions, for every input:
 Of every change that any route can save (src/rules.stet, which also checks these at run time):
 - Each machine's totals keep both equations of P5, and its open, accepted and variance totals are
   the sums over its bags.
+- No slot is filled past its capacity. A machine's tolerance, slot names, capacities and opening
+  stock never change, and a reassignment changes nothing else in it.
+- A machine's `seq`, stock and other totals move only with a new visit, which is its next. They move
+  by just that visit's figures, as R2, R5 and R6 work them out, and its readings become the
+  machine's.
+- A visit's seal has no bag yet, and its bag is saved in the same change. Every new bag is such a
+  visit's, starts sealed, and expects all of the unbagged cash.
+- An open bag changes only by being settled, or by one count that's judged against its own machine's
+  tolerance.
 - No machine, visit or bag is deleted. A visit, a count and a closed bag never change.
-- A visit's seal has no bag yet, and its bag is saved in the same change.
 
-These take the store's library at its word.
+Of each kind of change (src/state.stet), so that refusing everything wouldn't pass:
+- A creation, reassignment, reset, new visit or settlement is accepted exactly when the spec allows
+  it, and stores the values that it's given. The routes use the spec's four caps.
+- A reassignment changes only that machine's driver, and a reset only its readings.
+
+Of the routes' replies (src/bag_routes.stet, src/machine_routes.stet and src/visit_routes.stet):
+- **Counting is blind** (R12). In the reply to showing, listing or counting, a counter gets only a
+  bag's seal and state, unless it's closed and they counted it. Whether a count is refused, and with
+  which word, depends only on whether the bag exists, its state and whether they have counted it. A
+  list with no filter skips no bag.
+- The routes that a driver may call reach a machine or its visits only for a manager or that
+  machine's driver now. A caller's role is one that their name starts with.
+- Under a stored visit's `seq`, its machine's driver can send just the same fields again, which gets
+  200 and changes nothing.
+
+### Where the proofs stop
+- They take the store's and the server's libraries at their word, and say nothing of a call that
+  panics, or of how long a reply takes.
+- The claims on replies start once the body has been read, and end before the JSON is written. They
+  cover today's routes, so a new route that reads bags needs claims of its own. For machines and
+  visits, they cover the part of a handler that reads the store, and the rest is only tested.
+- The store's rules are about changes. Rows that were saved before a rule was added aren't checked
+  again.
 
 ## What's only tested
-- That the routes give those functions the right values, such as the machine's tolerance and the
-  caller's name, choose the counter's view for a counter, and write the results into their answers.
-- That a report's other totals are the sums over its visits. Generated calls are compared with a
-  plain model (P5, src/model.tests).
-- Crashes, power loss, disk faults and simultaneous calls (P6 and P7, src/faults.tests).
-- Who may call each route, reading bodies, the order of errors, retries, resets and lists.
-- The caps. slow/full.py stores all 500,000 visits in the built program, which takes about four
-  minutes, and test/limits.py reaches the other three.
+- That each route reads its body rightly and passes those values on, that a driver's name is in
+  TOKENS, and that a machine, a visit, a report and a count's coins are written out rightly.
+  Generated calls are compared with a plain model (P5, src/model.tests).
+- Which bags a `state` filter finds, and a list's order, size and `next`. src/blindness.tests plays
+  scenes in two worlds that differ only in what's hidden, and compares all that counters are sent.
+- Crashes, power loss and disk faults during each of the six kinds of change (P6), and simultaneous
+  calls (P7), in src/faults.tests.
+- Which roles may call each route, and the order of errors.
+- That the store can really hold as much as the caps allow. test/all_visits.py stores 500,000 small
+  visits in the built program, and test/limits.py reaches the other three caps. slow/full.py stores
+  500,000 of the largest, which takes about five minutes, so the gate doesn't run it.
