@@ -8,7 +8,7 @@ const names = [
   "guest-gus",
 ]
 
-fn token(name: Str) -> Text { "{name}-0123456789" }
+pub fn token(name: Str) -> Text { "{name}-0123456789" }
 
 pub fn with_server(scene: fn()) {
   tokens = names.map(name => "{name}:{token(name)}").join(",")

@@ -1,0 +1,75 @@
+// Who a caller is depends on their bearer token, and on nothing else that their client sends.
+import server/scenarios { BodyType, TestClient, anonymous }
+import ./scene { caller, m1, m1_visit, outcome, token, with_server }
+
+with scenarios
+
+type Cookie = unrelated | managers_token
+
+table Origin | url: Str {
+  own        | "http://127.0.0.1:8090"
+  other_port | "http://localhost:3000"
+  other_site | "https://other.example"
+  hidden     | "null"
+}
+
+table FetchSite | word: Str {
+  same_origin   | "same-origin"
+  same_site     | "same-site"
+  cross_site    | "cross-site"
+}
+
+table Label | body_type: BodyType {
+  json      | :json
+  form      | :form
+  text      | :text
+}
+
+// What a browser, a web view or a proxy may add to a call.
+data Extras { cookie: Cookie?, origin: Origin?, fetch_site: FetchSite?, label: Label }
+
+fn Extras.added_to(self, plain: TestClient) -> TestClient {
+  var client = copy plain
+  if @cookie is some(cookie) {
+    value = if cookie == :managers_token { token("manager-meg") } else { "dark" }
+    client = client.with_header("cookie", "session={value}")
+  }
+
+  if @origin is some(origin) { client = client.with_header("origin", origin.url) }
+  if @fetch_site is some(site) { client = client.with_header("sec-fetch-site", site.word) }
+  client
+}
+
+// A call to each route, in an order in which all succeed: its caller, route, body and status.
+const day: List<(Text, Text, Text, Text, Text)> = [
+  ("manager-meg", "POST", "/machines", m1, "201"),
+  ("driver-dan", "GET", "/machines", "", "200"),
+  ("driver-dan", "GET", "/machines/m1", "", "200"),
+  ("driver-dan", "POST", "/machines/m1/visits", m1_visit, "201"),
+  ("driver-dan", "GET", "/machines/m1/visits/1", "", "200"),
+  ("manager-meg", "POST", "/machines/m1/driver", `{"driver":"driver-dee"}`, "200"),
+  ("manager-meg", "POST", "/machines/m1/reset", m1, "200"),
+  ("counter-cat", "GET", "/bags", "", "200"),
+  ("counter-cat", "GET", "/bags/S1", "", "200"),
+  ("counter-cat", "POST", "/bags/S1/counts", `{"coins":{}}`, "201"),
+  ("manager-meg", "POST", "/bags/S1/settle", `{"amount":0,"note":"empty"}`, "200"),
+  ("manager-meg", "GET", "/machines/m1/report", "", "200"),
+]
+
+test "on every route, the token alone decides who is let in" (extras: Extras) {
+  set_time_limit(120s)
+  with_server(() => {
+    for (name, method, path, body, success) in day {
+      for (client, target, expected) in [
+        (anonymous(), copy path, "401 unauthorized"),
+        (caller("manager-zed"), copy path, "401 unauthorized"),
+        (caller(name), "/nowhere", "404 no_route"),
+        (caller("guest-gus"), copy path, "403 forbidden"),
+        (caller(name), copy path, success),
+      ] {
+        reply = extras.added_to(client).call(method, target, body, extras.label.body_type)
+        expect outcome(reply) == expected
+      }
+    }
+  })
+}
