@@ -5,6 +5,7 @@ import settings
 import system
 import server/config
 import server/http
+import server/origins
 import server/saved_state
 import server/saved_state_disk
 import ./bag_routes
@@ -29,7 +30,13 @@ fn main() {
   system.private_file_modes()  // so that this machine's other users can't read what it saves
   port = settings.port("PORT") else 8080
   tokens = config.tokens_from_env("TOKENS")
-  http_config = http.Config { max_body: callers.max_body }
+
+  // Only a bearer token signs a caller in, and a browser never adds one by itself. So the library's
+  // guard against other sites' pages could only refuse callers whom the spec lets in.
+  http_config = http.Config {
+    max_body: callers.max_body,
+    cross_site_writes: origins.allow_cross_site_writes(),
+  }
 
   // Check the settings first, since opening the data may upgrade it, and that can't be undone.
   http_config.validate(host)
