@@ -112,6 +112,14 @@ test "a write from another site needs a token, and nothing else" {
   })
 }
 
+test "a stranger is unauthorized under any name that reaches the server" {
+  with_server(() => {
+    expect outcome(meg().with_header("host", "depot.example:8090").get("/machines")) == "200"
+    expect outcome(anonymous().with_header("host", "depot.example:8090").get("/machines"))
+      == "401 unauthorized"
+  })
+}
+
 test "OPTIONS * is no route" {
   with_server(() => {
     expect outcome(meg().call("OPTIONS", "*", "")) == "404 no_route"
