@@ -19,6 +19,14 @@ table FetchSite | word: Str {
   cross_site    | "cross-site"
 }
 
+// The names by which a caller may reach the server, directly or through a tunnel or a proxy.
+table Host | header: Str {
+  local    | "localhost:8090"
+  address  | "[::1]:9000"
+  proxied  | "depot.example"
+  tunneled | "depot.example:9000"
+}
+
 table Label | body_type: BodyType {
   json      | :json
   form      | :form
@@ -26,7 +34,7 @@ table Label | body_type: BodyType {
 }
 
 // What a browser, a web view or a proxy may add to a call.
-data Extras { cookie: Cookie?, origin: Origin?, fetch_site: FetchSite?, label: Label }
+data Extras { cookie: Cookie?, origin: Origin?, fetch_site: FetchSite?, host: Host?, label: Label }
 
 fn Extras.added_to(self, plain: TestClient) -> TestClient {
   var client = copy plain
@@ -37,6 +45,7 @@ fn Extras.added_to(self, plain: TestClient) -> TestClient {
 
   if @origin is some(origin) { client = client.with_header("origin", origin.url) }
   if @fetch_site is some(site) { client = client.with_header("sec-fetch-site", site.word) }
+  if @host is some(host) { client = client.with_header("host", host.header) }
   client
 }
 
