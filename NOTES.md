@@ -32,8 +32,8 @@
 - A query's `after` has to have an id's form. One that's empty or sent twice is `bad_field`, as is
   such a `state`.
 - A body over the limit is `too_large` even in a GET. HEAD is answered wherever GET is.
-- The token alone decides who a caller is, whatever cookie, `origin` or content type comes with it.
-  So a proxy in front mustn't add a token in return for a cookie, or any site could write with it.
+- The token alone decides who a caller is, whatever cookie, `origin`, host name or content type comes
+  with it. So a proxy in front mustn't add tokens for its callers, or any site could use them.
 - A failure that the spec doesn't list keeps its usual status. Its word is `storage_full` for 507,
   `unavailable` for 503, `internal` for another 5xx, and `bad_request` for broken HTTP or the like.
 - A token under 16 characters in TOKENS works, but is warned about in the log.

@@ -31,11 +31,12 @@ fn main() {
   port = settings.port("PORT") else 8080
   tokens = config.tokens_from_env("TOKENS")
 
-  // Only a bearer token signs a caller in, and a browser never adds one by itself. So the library's
-  // guard against other sites' pages could only refuse callers whom the spec lets in.
+  // Every call needs a bearer token, and a browser never adds one by itself. So the library's
+  // guards against other sites' pages protect nothing here, and would overrule the spec's answers.
   http_config = http.Config {
     max_body: callers.max_body,
     cross_site_writes: origins.allow_cross_site_writes(),
+    any_host: http.any_host(),
   }
 
   // Check the settings first, since opening the data may upgrade it, and that can't be undone.

@@ -109,6 +109,8 @@ test "a write from another site needs a token, and nothing else" {
     with_cookie = manager.with_header("cookie", "a=b")
     expect outcome(with_cookie.post("/machines", m1.replace("m1", "m3"), :text)) == "201"
     expect outcome(with_cookie.post("/machines", m1)) == "409 exists"
+    marked = meg().with_header("cookie", "a=b").with_header("sec-fetch-site", "cross-site")
+    expect outcome(marked.post("/machines", m1, :text)) == "409 exists"
   })
 }
 
