@@ -25,6 +25,7 @@
    move only with a stored visit, and every bag comes from one.
 8. A machine keeps the tolerance and slots that it was created with, and its bags are counted
    against that tolerance. A reassignment changes only its driver, and a reset only its readings.
+   Nothing but a reset or a visit to that machine moves its readings.
 
 ## Other rules
 - A string field with half a surrogate pair, such as `"\ud800"`, is `bad_field`.

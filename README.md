@@ -49,7 +49,8 @@ Of every change that any route can save (src/rules.stet, which also checks these
 Of each kind of change (src/state.stet), so that refusing everything wouldn't pass:
 - A creation, reassignment, reset, new visit or settlement is accepted exactly when the spec allows
   it, and stores the values that it's given. The routes use the spec's four caps.
-- A reassignment changes only that machine's driver, and a reset only its readings.
+- A reassignment changes only that machine's driver, and a reset only its readings. A visit changes
+  no other machine, and a count or a settlement changes nothing in a machine but its cash totals.
 
 Of the routes' replies (src/bag_routes.stet, src/machine_routes.stet and src/visit_routes.stet):
 - **Counting is blind** (R12). In the reply to showing, listing or counting, a counter gets only a

@@ -59,6 +59,15 @@ spec fn State.differs_only_in(self, earlier: State, id: Str, machine: Machine) -
     and identical(@bags, earlier.bags)
 }
 
+// Whether every machine is as it was in `earlier`, apart from its cash totals.
+spec fn State.has_moved_only_cash(self, earlier: State) -> Bool {
+  every id: Text {
+    if earlier.machines.row(id) is some(was) {
+      @machines.row(id) is some(machine) and machine == Machine { ..was, cash: machine.cash }
+    }
+  }
+}
+
 spec fn State.machines_of(self, driver: Str) -> Int {
   min(@machines.rows_with(it => it.driver, driver).size(), 1 << 50)
 }
@@ -164,6 +173,7 @@ pub fn State.add_visit(edit self, id: Str, sent: Submission, caps: Caps = Caps {
     @visits.row((id, sent.seq)) == result
       and (old @machines).row(id) is some(was)
       and visits.records(result, sent, was)
+      and @machines.differs_only_at(old @machines, id)
   }
 
   var machine = @machine(id)
@@ -188,6 +198,7 @@ pub fn State.count_bag(edit self, seal: Str, counter: Str, coins: Coins) -> Bag 
       and @bags.differs_only_at(old @bags, seal)
       and (old @bags).row(seal) is some(was)
       and result.counts == was.counts + [Count { counter, coins }]
+      and @has_moved_only_cash(old self)
   }
 
   var bag = @bag(seal)
@@ -205,6 +216,7 @@ pub fn State.settle_bag(edit self, seal: Str, amount: Amount, note: Note) -> Bag
       and result.state == :settled
       and result.accepted == amount
       and result.note == note
+      and @has_moved_only_cash(old self)
   }
 
   var bag = @bag(seal)
