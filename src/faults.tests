@@ -1,6 +1,6 @@
 // What survives a crash or a bad disk (P6), and calls that are made at the same time (P7).
 import tasks
-import server/scenarios { Reply, power_loss, start }
+import server/scenarios { Reply, power_loss, set_disk_fault, start }
 import ./scene { caller, cat, dan, dee, m1, m1_visit, m2, meg, outcome, visit, with_server }
 
 with scenarios
@@ -222,5 +222,38 @@ test "a visit, a reassignment and a reset at once take effect in some order, and
         (true, true) => (1, 100, 600)
         (true, false) => (1, 500, 400)
       }
+  })
+}
+
+test "whatever fails, a visit that a retry or a reader was shown survives a power loss" {
+  set_time_limit(120s)
+  with_server(() => {
+    _ = meg().post("/machines", m1)
+    replies = simulate(() => tasks.map_index(3, i => {
+      if i < 2 { submit() } else { meg().get("/bags/S1") }
+    }))
+
+    power_loss()
+    start([])
+    is_stored = meg().get("/machines/m1/visits/1").status() == 200
+    if replies.any(reply => reply.end is :status(200 | 201)) { expect is_stored }
+    expect replies.count(reply => reply.end is :status(201)) <= 1
+    expect cash_of("m1", "metered") == if is_stored { 600 } else { 0 }
+  })
+}
+
+test "on a full disk, a new visit is refused and keeps its seal free, and a retry is answered" {
+  with_server(() => {
+    _ = meg().post("/machines", m1)
+    _ = submit()
+    second = m1_visit.replace(`"seq":1`, `"seq":2`).replace("S1", "S2")
+
+    set_disk_fault(:full)
+    expect outcome(dan().post("/machines/m1/visits", second)) == "507 storage_full"
+    expect outcome(meg().get("/bags/S2")) == "404 not_found"
+    expect outcome(submit()) == "200"
+
+    set_disk_fault(:ok)
+    expect outcome(dan().post("/machines/m1/visits", second)) == "201"
   })
 }
