@@ -8,6 +8,10 @@
   that the manager learns that nobody can visit the machine.
 - **What does a JSON name sent twice mean?** Guessing could book the wrong amount, so a field or a
   coin that's sent twice is `bad_field`. Unknown fields may repeat.
+- **May the server library reach further than the spec's Reach?** It prints `ready PORT` on standard
+  output, uses the clock and randomness, and obeys settings of its own if they're set, such as HOSTS,
+  DATA_THERE and BACKUP_SENT, which names a folder to read. It also answers 412 to a `stet-owner`
+  header that doesn't name the caller. These are left, since avoiding them means doing without it.
 
 ## Rules that must always hold
 1. No item goes unaccounted for. What a machine started with and was given, less what was taken

@@ -66,8 +66,9 @@ Of the routes' replies (src/bag_routes.stet, src/machine_routes.stet and src/vis
 - They take the store's and the server's libraries at their word, and say nothing of a call that
   panics, or of how long a reply takes.
 - The claims on replies start once the body has been read, and end before the JSON is written. They
-  cover today's routes, so a new route that reads bags needs claims of its own. For machines and
-  visits, they cover the part of a handler that reads the store, and the rest is only tested.
+  cover today's routes, so a new route that reads bags needs claims of its own.
+- For machines and visits, the claims on replies say who is kept out. A route could still refuse a
+  valid change, or leave a machine out of a list, and only a test would notice.
 - The store's rules are about changes. Rows that were saved before a rule was added aren't checked
   again.
 
@@ -79,7 +80,9 @@ Of the routes' replies (src/bag_routes.stet, src/machine_routes.stet and src/vis
   scenes in two worlds that differ only in what's hidden, and compares all that counters are sent.
 - Crashes, power loss and disk faults during each of the six kinds of change (P6), and simultaneous
   calls (P7), in src/faults.tests.
-- Which roles may call each route, and the order of errors.
+- Which roles may call each route, and the order of errors. Blind counting rests on this too, since a
+  machine, its visits and its report show what a bag should hold.
+- That the token alone decides who is let in, whatever a browser adds (src/callers.tests).
 - That the store can really hold as much as the caps allow. test/all_visits.py stores 500,000 small
   visits in the built program, and test/limits.py reaches the other three caps. slow/full.py stores
   500,000 of the largest, which takes about five minutes, so the gate doesn't run it.
