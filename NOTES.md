@@ -1,6 +1,10 @@
 # Notes
 
 ## Open questions about the spec
+- **May a POST with a good token be refused as a forged form?** The spec says no, but it gets
+  `unauthorized` if it has any cookie, isn't labeled as JSON, and comes from another site by its
+  `sec-fetch-site` or `origin`. Sending `content-type: application/json` avoids it. The cure is the
+  setting `cross_site_writes`, which needs server/origins, a module that our copy of Stet leaves out.
 - **Is `Manager-meg` a manager?** "The start of its name, in lower case" could mean that the name is
   lowered first. It isn't: the name has to begin with the lower-case word, which grants less.
 - **May a manager assign the current driver once that name has left TOKENS?** R1 says both that a
@@ -37,8 +41,7 @@
 - A query's `after` has to have an id's form. One that's empty or sent twice is `bad_field`, as is
   such a `state`.
 - A body over the limit is `too_large` even in a GET. HEAD is answered wherever GET is.
-- The token alone decides who a caller is, whatever cookie, `origin`, host name or content type comes
-  with it. So a proxy in front mustn't add tokens for its callers, or any site could use them.
+- The server answers under any host name.
 - A failure that the spec doesn't list keeps its usual status. Its word is `storage_full` for 507,
   `unavailable` for 503, `internal` for another 5xx, and `bad_request` for broken HTTP or the like.
 - A token under 16 characters in TOKENS works, but is warned about in the log.

@@ -82,7 +82,7 @@ Of the routes' replies (src/bag_routes.stet, src/machine_routes.stet and src/vis
   calls (P7), in src/faults.tests.
 - Which roles may call each route, and the order of errors. Blind counting rests on this too, since a
   machine, its visits and its report show what a bag should hold.
-- That the token alone decides who is let in, whatever a browser adds (src/callers.tests).
+- Who is let in when a browser or a proxy adds a cookie, an origin or a host name (src/callers.tests).
 - That the store can really hold as much as the caps allow. test/all_visits.py stores 500,000 small
   visits in the built program, and test/limits.py reaches the other three caps. slow/full.py stores
   500,000 of the largest, which takes about five minutes, so the gate doesn't run it.

@@ -6,7 +6,5 @@ limits src/main.stet
   may read $BACKUP_SENT  // The store looks there as it opens, if an operator has set up backups.
   may edit ($DATA or data)
   nobody may use saved_state.Tx.skip_proof
-  // Other sites' pages may write, which is safe only while a browser has nothing to sign in with.
-  nobody may use http.SignInRequest.cookie, http.SignInRequest.basic
   // Bags reach an answer in one place, where the caller's role chooses the view.
   only src/bag_routes may use src/bag_views.whole

@@ -32,7 +32,8 @@ pub data SpecOrder {}
 
 pub SpecOrder is http.Order<Text> {
   fn answer(self, edit arrived: http.Arrived<Text>, steps: http.OrderSteps<Text>) -> http.Response {
-    arrived.require_caller()
+    // `require_caller` would give a stranger on another site's page 403.
+    if arrived.caller() is none { fail Refusal.unauthorized.error() }
     route = arrived.require_route() catch _ { fail Refusal.no_route.error() }  // even `OPTIONS *`
     arrived.blank_unreadable()  // An id such as %ff is then not found, in its turn.
 

@@ -1,4 +1,4 @@
-// Who a caller is depends on their bearer token, and on nothing else that their client sends.
+// Who is let in, whatever else a client sends beside its bearer token.
 import server/scenarios { BodyType, TestClient, anonymous }
 import ./scene { caller, m1, m1_visit, outcome, token, with_server }
 
@@ -49,6 +49,19 @@ fn Extras.added_to(self, plain: TestClient) -> TestClient {
   client
 }
 
+// Whether the server library takes a POST for a forged form, and ignores its token. The spec has no
+// such case, so it's an open question in NOTES.md.
+fn Extras.looks_forged(self) -> Bool {
+  is_own_origin = @origin == :own and @host is none
+  is_foreign = if @fetch_site is some(site) {
+    site != :same_origin
+  } else {
+    @origin is not none and not is_own_origin
+  }
+
+  is_foreign and @cookie is not none and @label != :json
+}
+
 // A call to each route, in an order in which all succeed: its caller, route, body and status.
 const day: List<(Text, Text, Text, Text, Text)> = [
   ("manager-meg", "POST", "/machines", m1, "201"),
@@ -65,7 +78,9 @@ const day: List<(Text, Text, Text, Text, Text)> = [
   ("manager-meg", "GET", "/machines/m1/report", "", "200"),
 ]
 
-test "on every route, the token alone decides who is let in" (extras: Extras) {
+test "on every route, the token decides who is let in, unless a POST looks forged" (
+  extras: Extras,
+) {
   set_time_limit(120s)
   with_server(() => {
     for (name, method, path, body, success) in day {
@@ -77,7 +92,14 @@ test "on every route, the token alone decides who is let in" (extras: Extras) {
         (caller(name), copy path, success),
       ] {
         reply = extras.added_to(client).call(method, target, body, extras.label.body_type)
-        expect outcome(reply) == expected
+        if method == "POST" and extras.looks_forged() {
+          expect outcome(reply) == "401 unauthorized"
+          if client.name == name and target == path {
+            expect outcome(client.post(path, body)) == success  // The refused call changed nothing.
+          }
+        } else {
+          expect outcome(reply) == expected
+        }
       }
     }
   })

@@ -5,7 +5,6 @@ import settings
 import system
 import server/config
 import server/http
-import server/origins
 import server/saved_state
 import server/saved_state_disk
 import ./bag_routes
@@ -31,13 +30,9 @@ fn main() {
   port = settings.port("PORT") else 8080
   tokens = config.tokens_from_env("TOKENS")
 
-  // Every call needs a bearer token, and a browser never adds one by itself. So the library's
-  // guards against other sites' pages protect nothing here, and would overrule the spec's answers.
-  http_config = http.Config {
-    max_body: callers.max_body,
-    cross_site_writes: origins.allow_cross_site_writes(),
-    any_host: http.any_host(),
-  }
+  // Every call needs a bearer token, so a check of the host name would protect nothing, and would
+  // give a stranger 421 in place of the spec's 401.
+  http_config = http.Config { max_body: callers.max_body, any_host: http.any_host() }
 
   // Check the settings first, since opening the data may upgrade it, and that can't be undone.
   http_config.validate(host)

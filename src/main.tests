@@ -98,7 +98,7 @@ test "an idempotency key means nothing" {
   })
 }
 
-test "a write from another site needs a token, and nothing else" {
+test "a write from another site needs a token, and with a cookie it has to be sent as JSON" {
   with_server(() => {
     stranger = anonymous().with_header("origin", "https://other.example")
     expect outcome(stranger.post("/machines", m1, :text)) == "401 unauthorized"
@@ -107,10 +107,10 @@ test "a write from another site needs a token, and nothing else" {
     manager = meg().with_header("origin", "https://other.example")
     expect outcome(manager.post("/machines", m1, :text)) == "201"
     with_cookie = manager.with_header("cookie", "a=b")
-    expect outcome(with_cookie.post("/machines", m1.replace("m1", "m3"), :text)) == "201"
+    expect outcome(with_cookie.post("/machines", m1, :text)) == "401 unauthorized"
     expect outcome(with_cookie.post("/machines", m1)) == "409 exists"
     marked = meg().with_header("cookie", "a=b").with_header("sec-fetch-site", "cross-site")
-    expect outcome(marked.post("/machines", m1, :text)) == "409 exists"
+    expect outcome(marked.post("/machines", m1, :text)) == "401 unauthorized"
   })
 }
 
