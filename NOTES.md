@@ -44,4 +44,6 @@
 - The server answers under any host name.
 - A failure that the spec doesn't list keeps its usual status. Its word is `storage_full` for 507,
   `unavailable` for 503, `internal` for another 5xx, and `bad_request` for broken HTTP or the like.
+- A change that's answered with `internal` or `unavailable` may still be stored, wholly, and may show
+  only a moment later.
 - A token under 16 characters in TOKENS works, but is warned about in the log.

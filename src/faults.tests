@@ -1,6 +1,6 @@
 // What survives a crash or a bad disk (P6), and calls that are made at the same time (P7).
 import tasks
-import server/scenarios { Reply, power_loss, set_disk_fault, start }
+import server/scenarios { Reply, power_loss, set_disk_fault, start, wait }
 import ./scene { caller, cat, dan, dee, m1, m1_visit, m2, meg, outcome, visit, with_server }
 
 with scenarios
@@ -15,11 +15,18 @@ fn cash_of(machine: Str, total: Str) -> Int {
   meg().get("/machines/{machine}/report").int_at("cash.{total}")
 }
 
+// A change that was cut off with no answer, or with a 5xx, may still be saved once the store has
+// recovered. A success has to show at once.
+fn wait_if_unsure(reply: Reply) {
+  if reply.end is not :status(200 | 201) { wait(1m) }
+}
+
 test "whatever fails, a visit is stored with its bag or not at all, and a retry books it once" {
   set_time_limit(120s)
   with_server(() => {
     _ = meg().post("/machines", m1)
     reply = simulate(() => submit())
+    wait_if_unsure(reply)
 
     is_stored = meg().get("/machines/m1/visits/1").status() == 200
     if reply.end is :status(201) { expect is_stored }
@@ -39,6 +46,7 @@ test "whatever fails, a bag and its machine's report close together" {
     _ = meg().post("/machines", m1)
     _ = submit()
     reply = simulate(() => count_600("counter-cat"))
+    wait_if_unsure(reply)
 
     is_closed = cat().get("/bags/S1").text_at("state") == "balanced"
     if reply.end is :status(201) { expect is_closed }
@@ -63,6 +71,7 @@ test "whatever fails, a machine is created wholly or not at all" {
   set_time_limit(120s)
   with_server(() => {
     reply = simulate(() => meg().post("/machines", m2))
+    wait_if_unsure(reply)
 
     is_stored = meg().get("/machines/m2").status() == 200
     if reply.end is :status(201) { expect is_stored }
@@ -80,11 +89,28 @@ test "whatever fails, a machine is created wholly or not at all" {
   })
 }
 
+test "a creation whose save is cut off twice gets 500, and is then stored wholly" {
+  with_server(() => {
+    reply = simulate(
+      replay: "task_panic(Disk.sync_yielding, 1), cancel(Disk.sync_yielding, 2)",
+      () => meg().post("/machines", m2),
+    )
+    expect outcome(reply) == "500 internal"
+    wait_if_unsure(reply)
+    expect_m2(new_m2)
+
+    power_loss()
+    start([])
+    expect_m2(new_m2)
+  })
+}
+
 // Sends a change to m2 with every fault, and checks that it leaves m2 as it was or else `changed`.
 fn change_m2_despite_faults(path: Str, body: Str, changed: Str) {
   with_server(() => {
     _ = meg().post("/machines", m2)
     reply = simulate(() => meg().post(path, body))
+    wait_if_unsure(reply)
 
     is_stored = meg().get("/machines/m2").body != new_m2
     if reply.end is :status(200) { expect is_stored }
@@ -134,6 +160,7 @@ test "whatever fails, a settlement is booked with its bag, and only once" {
     _ = meg().post("/machines", m1)
     _ = submit()
     reply = simulate(() => settle_550())
+    wait_if_unsure(reply)
 
     is_settled = meg().get("/bags/S1").text_at("state") == "settled"
     if reply.end is :status(200) { expect is_settled }
