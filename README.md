@@ -20,6 +20,10 @@ It listens on 127.0.0.1. Create a machine, visit it, and read its report:
 With all 500,000 visits stored, each of 100 slots, it took about 150 MB of memory and started in
 under a second. Even an empty store sets aside about 100 MB of disk.
 
+## Limits
+- A POST from another site that has a cookie and isn't labeled as JSON gets 401, even with a good
+  token. Send `content-type: application/json` to avoid that.
+
 ## What's proved
 Of four functions, for every input:
 - **A slot** (P1, src/slots.stet) is accepted exactly when its meter advanced by under 500,000, no
