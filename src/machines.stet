@@ -23,6 +23,7 @@ pub data Machine {
   seq: Size = 0,      // the number of its last visit
   products: Products,
   cash: Cash = Cash {},
+  was_reset: Bool = false,  // since its last visit
 }
 
 // What a manager gives to create a machine.
@@ -38,14 +39,14 @@ pub spec fn Machine.is_named_once_by<T>(self, sent: Map<Id, T>) -> Bool {
   sent.size == @slots.size and every slot in @slots { sent.has(slot.slot) }
 }
 
-// Whether this is `earlier` with these readings, and no other difference.
+// Whether this is `earlier` with these readings and a record of the reset, and no other difference.
 pub spec fn Machine.is_reset_of(
   self,
   earlier: Machine,
   cash_meter: CashMeter,
   meters: Map<Id, ItemMeter>,
 ) -> Bool {
-  self == Machine { ..earlier, cash_meter, slots: @slots }
+  self == Machine { ..earlier, cash_meter, slots: @slots, was_reset: true }
     and @slots.size == earlier.slots.size
     and every at, slot in earlier.slots {
       meters.get(slot.slot) is some(meter) and @slots[at] == Slot { ..slot, meter }
@@ -75,4 +76,5 @@ pub fn Machine.reset(edit self, cash_meter: CashMeter, meters: Map<Id, ItemMeter
   ordered = @in_slot_order(meters) else fail Refusal.slot_mismatch
   for at, meter in ordered { @slots[at].meter = meter }
   @cash_meter = cash_meter
+  @was_reset = true
 }

@@ -96,7 +96,10 @@ pub State is saved_state.Stored {
     machines_follow = machines.all_changes(before.machines, (id, old_machine, new_machine) => {
       machine = new_machine else return true
       was = old_machine else return is_unvisited(machine)
-      if machine.seq == was.seq { return has_same_books(machine, was) }
+      if machine.seq == was.seq {
+        return has_same_books(machine, was) and records_any_reset(machine, was)
+      }
+
       not before.visits.has((id, machine.seq))
         and stored_visits.get((id, machine.seq)) is some(visit)
         and is_worked_out_from(visit, was)
@@ -165,10 +168,18 @@ fn has_same_books(machine: Machine, was: Machine) -> Bool {
     and every at, slot in machine.slots { slot.stock == was.slots[at].stock }
 }
 
+// Whether a machine that had no visit either has a reset on record, or is as it was in that
+// respect.
+fn records_any_reset(machine: Machine, was: Machine) -> Bool {
+  machine.was_reset
+    or (not was.was_reset and machine.cash_meter == was.cash_meter and machine.slots == was.slots)
+}
+
 // Whether a visit has the machine's driver, and the figures that R2, R5 and R6 give. These are
 // written out again from the spec, so that a slip in visits.stet can't change the rule too.
 fn is_worked_out_from(visit: Visit, was: Machine) -> Bool {
   visit.driver == was.driver
+    and visit.follows_reset == was.was_reset
     and visit.metered == (visit.cash_meter - was.cash_meter).floor_mod(100_000_000)
     and visit.lines.size == was.slots.size
     and every at, line in visit.lines {
@@ -182,6 +193,7 @@ fn is_worked_out_from(visit: Visit, was: Machine) -> Bool {
 fn is_booked(visit: Visit, was: Machine, machine: Machine) -> Bool {
   Visit { cash_meter, seal, metered, lines, .. } = visit
   machine.cash_meter == cash_meter
+    and not machine.was_reset
     and machine.cash.metered == was.cash.metered + metered
     and machine.cash.unbagged == (if seal is none { was.cash.unbagged + metered } else { 0 })
     and machine.products.added == was.products.added + lines.sum(line => line.refill.added)

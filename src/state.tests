@@ -42,6 +42,16 @@ test "visits are capped in all and for each machine, after every other check" {
   expect state.visit_repeated_by("a", submission(2)) is not none
 }
 
+test "a reset is on record until the next visit takes it over, even if it moved nothing" {
+  var state = State {}
+  _ = state.add_machine("a", machine_of("dan"), true)
+  expect not state.add_visit("a", submission(1)).follows_reset
+  expect state.reset("a", 100, Map.of_pairs([(Id("A"), ItemMeter(0))])).was_reset
+  expect rule_broken_by_edit(state, machine => machine.was_reset = false).contains("its visits")
+  expect state.add_visit("a", submission(2)).follows_reset
+  expect not state.add_visit("a", submission(3)).follows_reset
+}
+
 // Machine a, whose one visit sealed S1, which has been counted once and is still open.
 fn with_counted_bag() -> State {
   var state = State {}
@@ -135,8 +145,11 @@ test "the rules refuse a slot that holds more than it can" {
 
 test "the rules refuse books that still balance, but have moved with no visit" {
   before = with_counted_bag()
-  expect rule_broken_by_edit(before, machine => machine.slots[0].meter = 7) == "none"  // a reset
+  meters = Map.of_pairs([(Id("A"), ItemMeter(7))])
+  expect rule_broken_by_edit(before, machine => machine.reset(100, meters)) == "none"
   for broken in [
+    // with no record of a reset
+    rule_broken_by_edit(before, machine => machine.slots[0].meter = 7),
     rule_broken_by_edit(before, machine => machine.seq = 0),
     rule_broken_by_edit(before, machine => machine.seq = 2),
     rule_broken_by_edit(before, machine => {
@@ -175,6 +188,8 @@ test "the rules refuse a visit that's worked out or booked wrongly" {
   for broken in [
     rule_broken_by_visit(visit => visit.driver = "dee", _ => {}),
     rule_broken_by_visit(visit => visit.metered = 1, _ => {}),
+    rule_broken_by_visit(visit => visit.follows_reset = true, _ => {}),
+    rule_broken_by_visit(_ => {}, machine => machine.was_reset = true),
     rule_broken_by_visit(
       visit => visit.lines[0].outcome = Outcome { sold: 1, missing: -1, stock: 5 },
       _ => {},

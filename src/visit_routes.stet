@@ -43,7 +43,7 @@ VisitAnswer is Json {
 }
 
 fn answer(id: Str, machine: Machine, seq: Int, visit: Visit) -> VisitAnswer {
-  Visit { driver, cash_meter, seal, metered, lines } = visit
+  Visit { driver, cash_meter, seal, metered, lines, .. } = visit
   answers = List.filled_by(lines.size, at => line_answer(machine.slots[at].slot, lines[at]))
   VisitAnswer { machine: id, driver, seq, cash_meter, seal, metered, slots: answers }
 }

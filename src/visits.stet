@@ -15,7 +15,8 @@ pub data Visit {
   cash_meter: CashMeter,
   seal: Id?,
   metered: Int,
-  lines: List<Line>,  // in the order of the machine's slots, which has their names
+  lines: List<Line>,            // in the order of the machine's slots, which has their names
+  follows_reset: Bool = false,  // whether it's measured from a reset, and not from the visit before
 }
 
 spec fn accounts_for(line: Line, slot: Slot) -> Bool {
@@ -82,7 +83,14 @@ pub fn assess(machine: Machine, sent: Submission) -> Visit {
     lines.push(Line { refill: refills[at], outcome })
   }
 
-  Visit { driver: machine.driver, cash_meter: sent.cash_meter, seal: sent.seal, metered, lines }
+  Visit {
+    driver: machine.driver,
+    cash_meter: sent.cash_meter,
+    seal: sent.seal,
+    metered,
+    lines,
+    follows_reset: machine.was_reset,
+  }
 }
 
 spec fn unaccounted(machine: Machine) -> Int {
@@ -134,6 +142,7 @@ pub fn Visit.apply_to(self, edit machine: Machine) -> Int {
   }
 
   machine.seq += 1
+  machine.was_reset = false
   machine.cash_meter = @cash_meter
   machine.cash.collect(@metered, has_seal: @seal is not none)
 }
