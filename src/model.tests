@@ -94,6 +94,12 @@ data Line {
   stock: Int,
 }
 
+data Refill { slot: Text, meter: Int, found: Int, removed: Int, added: Int }
+data Figures { cash_meter: Int, slots: List<Refill> }
+Figures is Json { casing = :camel }
+
+data Correction { manager: Text, note: Text, was: Figures }
+
 data Visit {
   machine: Text,
   driver: Text,
@@ -102,6 +108,7 @@ data Visit {
   seal: Text?,
   metered: Int,
   slots: List<Line>,
+  corrections: List<Correction> = [],
 }
 
 Visit is Json {

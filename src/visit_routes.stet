@@ -9,7 +9,7 @@ import ./refusals { Refusal, as_error }
 import ./slots { Outcome, Refill }
 import ./state { State, database }
 import ./values { CashMeter, ItemMeter, Items, Seq }
-import ./visits { Line, Submission, Visit }
+import ./visits { Correction, Line, Submission, Visit }
 
 pub fn add_routes(edit router: http.Router<Text>) {
   router.write("POST /machines/:id/visits", submit)
@@ -27,6 +27,13 @@ data LineAnswer {
   stock: Int,
 }
 
+data RefillAnswer { slot: Text, meter: Int, found: Int, removed: Int, added: Int }
+
+data FiguresAnswer { cash_meter: Int, slots: List<RefillAnswer> }
+FiguresAnswer is Json { casing = :camel }
+
+data CorrectionAnswer { manager: Text, note: Text, was: FiguresAnswer }
+
 data VisitAnswer {
   machine: Text,
   driver: Text,
@@ -35,6 +42,7 @@ data VisitAnswer {
   seal: Text?,
   metered: Int,
   slots: List<LineAnswer>,
+  corrections: List<CorrectionAnswer>,
 }
 
 VisitAnswer is Json {
@@ -45,7 +53,22 @@ VisitAnswer is Json {
 fn answer(id: Str, machine: Machine, seq: Int, visit: Visit) -> VisitAnswer {
   Visit { driver, cash_meter, seal, metered, lines, .. } = visit
   answers = List.filled_by(lines.size, at => line_answer(machine.slots[at].slot, lines[at]))
-  VisitAnswer { machine: id, driver, seq, cash_meter, seal, metered, slots: answers }
+  corrections = visit.corrections.map(correction => correction_answer(machine, correction))
+  VisitAnswer { machine: id, driver, seq, cash_meter, seal, metered, slots: answers, corrections }
+}
+
+fn correction_answer(machine: Machine, correction: Correction) -> CorrectionAnswer {
+  Correction { manager, note, was } = correction
+  refills = List.filled_by(was.refills.size, at => {
+    Refill { meter, found, removed, added } = was.refills[at]
+    RefillAnswer { slot: machine.slots[at].slot, meter, found, removed, added }
+  })
+
+  CorrectionAnswer {
+    manager,
+    note,
+    was: FiguresAnswer { cash_meter: was.cash_meter, slots: refills },
+  }
 }
 
 fn line_answer(slot: Str, line: Line) -> LineAnswer {
@@ -90,7 +113,7 @@ fn submit(
     claim if (old state).visits.row((machine_id, sent.seq)) is some(stored)
         and (old state).machines.row(machine_id) is some(machine)
         and caller.reaches(machine) {
-      succeeds == visits.records(stored, sent, machine)
+      succeeds == visits.was_first_sent_as(stored, sent, machine)
         and if succeeds { result.status == 200 and identical(state, old state) }
     }
 

@@ -8,7 +8,7 @@ test "a visit is answered with what was sold and missing, and moves the machine 
     _ = meg().post("/machines", m1)
     expected = `{"machine":"m1","driver":"driver-dan","seq":1,"cashMeter":500,"seal":"S1",`
       + `"metered":600,"slots":[{"slot":"A1","meter":2,"found":5,"removed":1,"added":12,`
-      + `"sold":4,"missing":1,"stock":16}]}`
+      + `"sold":4,"missing":1,"stock":16}],"corrections":[]}`
     expect whole(dan().post("/machines/m1/visits", m1_visit)) == "201 {expected}"
     expect whole(dan().get("/machines/m1/visits/1")) == "200 {expected}"
     expect whole(meg().get("/machines/m1/visits/1")) == "200 {expected}"

@@ -3,20 +3,31 @@ import ./machines { Machine, Products, Slot }
 import ./meters
 import ./refusals { Refusal }
 import ./slots { Outcome, Refill }
-import ./values { CashMeter, Id, Seq, cash_wrap, item_wrap }
+import ./values { CashMeter, Id, Note, Seq, cash_wrap, item_wrap }
 
 // What a driver sends.
 pub data Submission { seq: Seq, cash_meter: CashMeter, seal: Id?, refills: Map<Id, Refill> }
 
 pub data Line { refill: Refill, outcome: Outcome }
 
+// The numbers that a driver read and counted, with the slots in the machine's order.
+pub data Figures { cash_meter: CashMeter, refills: List<Refill> }
+
+// The record of a manager's correction, with the figures that it replaced (R16).
+pub data Correction { manager: Text, note: Note, was: Figures }
+
 pub data Visit {
   driver: Text,
   cash_meter: CashMeter,
   seal: Id?,
   metered: Int,
-  lines: List<Line>,            // in the order of the machine's slots, which has their names
+  lines: List<Line>,  // in the order of the machine's slots, which has their names
   follows_reset: Bool = false,  // whether it's measured from a reset, and not from the visit before
+  corrections: List<Correction> = [],  // oldest first
+}
+
+pub fn Visit.figures(self) -> Figures {
+  Figures { cash_meter: @cash_meter, refills: @lines.map(line => line.refill) }
 }
 
 spec fn accounts_for(line: Line, slot: Slot) -> Bool {
@@ -46,6 +57,17 @@ pub spec fn records(visit: Visit, sent: Submission, machine: Machine) -> Bool {
     and sent.refills.size == machine.slots.size
     and visit.lines.size == machine.slots.size
     and every at, slot in machine.slots { sent.refills.get(slot.slot) == visit.lines[at].refill }
+}
+
+// Whether `sent` is what the driver first sent for this visit, whatever has been corrected since.
+pub spec fn was_first_sent_as(visit: Visit, sent: Submission, machine: Machine) -> Bool {
+  if visit.corrections.is_empty() { return records(visit, sent, machine) }
+  first = visit.corrections[0].was
+  first.cash_meter == sent.cash_meter
+    and visit.seal == sent.seal
+    and sent.refills.size == machine.slots.size
+    and first.refills.size == machine.slots.size
+    and every at, slot in machine.slots { sent.refills.get(slot.slot) == first.refills[at] }
 }
 
 // Works out what a submission comes to, or refuses it.
@@ -147,11 +169,12 @@ pub fn Visit.apply_to(self, edit machine: Machine) -> Int {
   machine.cash.collect(@metered, has_seal: @seal is not none)
 }
 
-// Whether `sent` repeats this visit to the machine, with its slots in any order.
+// Whether `sent` repeats what the driver first sent for this visit, with its slots in any order.
 pub fn Visit.is_repeated_by(self, sent: Submission, machine: Machine) -> Bool {
-  claim result == records(self, sent, machine)
+  claim result == was_first_sent_as(self, sent, machine)
 
-  sent.cash_meter == @cash_meter
+  first = @corrections.first()?.was else @figures()
+  sent.cash_meter == first.cash_meter
     and sent.seal == @seal
-    and machine.in_slot_order(sent.refills) == some(@lines.map(line => line.refill))
+    and machine.in_slot_order(sent.refills) == some(first.refills)
 }

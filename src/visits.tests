@@ -55,3 +55,19 @@ test "a repeat has the same fields, with its slots in any order" {
     expect not visit.is_repeated_by(other, two_slots())
   }
 }
+
+test "only what the driver first sent repeats a corrected visit" {
+  sent = [500, 600, 700].map(cents => Submission {
+    ..submission([("A", Refill { ..refill_a, meter: cents }), ("B", refill_b)]),
+    cash_meter: cents,
+  })
+
+  var visit = assess(two_slots(), sent[2])
+  for earlier in sent[..2] {
+    was = assess(two_slots(), earlier).figures()
+    visit.corrections.push(Correction { manager: "meg", note: "typo", was })
+  }
+
+  expect sent.map(again => visit.is_repeated_by(again, two_slots())) == [true, false, false]
+  expect not visit.is_repeated_by(Submission { ..sent[0], seal: none }, two_slots())
+}

@@ -25,9 +25,9 @@ def request(number, seq):
 
 
 def expect_created(connection, count):
-    """Reads this many replies, each of which is 201 and ends with its list of slots."""
+    """Reads this many replies, each of which is 201 and ends with its empty list of corrections."""
     replies = b""
-    while replies.count(b"}]}") < count:
+    while replies.count(b"[]}") < count:
         more = connection.recv(1 << 16)
         replies += more
         assert more and b'"error"' not in replies, replies[-300:]
