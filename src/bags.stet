@@ -95,10 +95,18 @@ pub fn Bag.settle(edit self, amount: Amount, note: Note) {
   @note = note
 }
 
+// Follows a correction of the cash that was metered for this bag (R14 and R15).
+pub fn Bag.move_expected(edit self, cents: Int) {
+  claim fails == ((old @state) is :balanced | :settled)
+  claim if succeeds { @expected == old @expected + cents }
+
+  if @is_closed() { fail Refusal.bag_closed }
+  @expected += cents
+}
+
 // Whether this bag may be stored in place of `earlier` (R10 and R11).
 pub fn Bag.may_follow(self, earlier: Bag) -> Bool {
   if earlier.is_closed() { return self == earlier }
-  (@seal, @machine, @seq, @expected)
-      == (earlier.seal, earlier.machine, earlier.seq, earlier.expected)
+  (@seal, @machine, @seq) == (earlier.seal, earlier.machine, earlier.seq)
     and @counts.first_items(earlier.counts.size) == earlier.counts
 }

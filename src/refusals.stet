@@ -22,6 +22,7 @@ pub table Refusal | status: u16 {
   slot_mismatch   | 422
   bad_meter       | 422
   bad_stock       | 422
+  bag_closed      | 409
   limit           | 409
 }
 

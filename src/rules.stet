@@ -5,7 +5,7 @@ pub State is saved_state.Stored {
   // This runs after every change. If a rule is broken, nothing is saved.
   fn rules(before: State, after: State, edit tx: Tx) {
     // A new table won't compile until it's listed here.
-    State { machines, visits: stored_visits, bags: stored_bags } = after
+    State { machines, visits: stored_visits, bags: stored_bags, corrections_made } = after
 
     machines_stay = machines.all_changes(before.machines, (_, _, machine) => machine is not none)
     kept_machines = tx.keeps_rule("a machine is never deleted", machines_stay)
@@ -37,9 +37,24 @@ pub State is saved_state.Stored {
     kept_capacities = tx.keeps_rule("no slot holds more than it can", stock_fits)
     proved require kept_capacities
 
-    visits_stay = stored_visits.all_old_rows(before.visits, _ => false)
-    kept_visits = tx.keeps_rule("a visit is never changed or deleted", visits_stay)
+    // `follows_correction` checks the visit after the corrected one too.
+    visits_stay = stored_visits.all_changes(before.visits, ((id, seq), old_visit, new_visit) => {
+      if old_visit is none { return true }
+      if is_corrected(new_visit, old_visit) { return after.follows_correction(before, id, seq) }
+      new_visit is not none
+        and is_corrected(stored_visits.get((id, seq - 1)), before.visits.get((id, seq - 1)))
+    })
+
+    kept_visits = tx.keeps_rule(
+      "a visit is never deleted, and changes only as a correction requires",
+      visits_stay,
+    )
     proved require kept_visits
+
+    added = stored_visits.total_change(before.visits, visit => visit.corrections.size)
+    are_counted = added == corrections_made - before.corrections_made and added <= 1
+    kept_count = tx.keeps_rule("corrections are made one at a time, and counted", are_counted)
+    proved require kept_count
 
     bags_stay = stored_bags.all_changes(before.bags, (_, old_bag, new_bag) => {
       was = old_bag else return true
@@ -49,7 +64,8 @@ pub State is saved_state.Stored {
     kept_bags = tx.keeps_rule("a bag keeps its counts, and never changes once closed", bags_stay)
     proved require kept_bags
 
-    visits_have_bags = stored_visits.all_changes(before.visits, ((id, seq), _, visit) => {
+    visits_have_bags = stored_visits.all_changes(before.visits, ((id, seq), was, visit) => {
+      if was is not none { return true }
       seal = (visit else return true).seal else return true
       not before.bags.has(seal)
         and stored_bags.get(seal) is some(bag)
@@ -85,7 +101,8 @@ pub State is saved_state.Stored {
     kept_totals = tx.keeps_rule("a machine's totals are the sums of its bags", bags_add_up)
     proved require kept_totals
 
-    visits_are_next = stored_visits.all_changes(before.visits, ((id, seq), _, _) => {
+    visits_are_next = stored_visits.all_changes(before.visits, ((id, seq), was, _) => {
+      if was is not none { return true }
       before.machines.get(id)?.seq == seq - 1 and machines.get(id)?.seq == seq
     })
 
@@ -97,7 +114,8 @@ pub State is saved_state.Stored {
       machine = new_machine else return true
       was = old_machine else return is_unvisited(machine)
       if machine.seq == was.seq {
-        return has_same_books(machine, was) and records_any_reset(machine, was)
+        return (has_same_books(machine, was) and records_any_reset(machine, was))
+          or after.has_corrected(before, id)
       }
 
       not before.visits.has((id, machine.seq))
@@ -128,12 +146,18 @@ pub State is saved_state.Stored {
     bags_are_judged = stored_bags.all_changes(before.bags, (_, old_bag, new_bag) => {
       was = old_bag else return true
       bag = new_bag else return true
+      if bag.expected != was.expected {
+        return bag.state == was.state
+          and bag.counts == was.counts
+          and after.has_corrected(before, bag.machine)
+      }
+
       if bag.counts.size == was.counts.size { return bag.state == :settled }
       before.machines.get(bag.machine) is some(machine) and is_fair_count(bag, was, machine)
     })
 
     kept_verdicts = tx.keeps_rule(
-      "a bag is only settled, or counted against its machine's tolerance",
+      "a bag is only corrected, settled, or counted against its machine's tolerance",
       bags_are_judged,
     )
     proved require kept_verdicts
@@ -180,6 +204,7 @@ fn records_any_reset(machine: Machine, was: Machine) -> Bool {
 fn is_worked_out_from(visit: Visit, was: Machine) -> Bool {
   visit.driver == was.driver
     and visit.follows_reset == was.was_reset
+    and visit.corrections.is_empty()
     and visit.metered == (visit.cash_meter - was.cash_meter).floor_mod(100_000_000)
     and visit.lines.size == was.slots.size
     and every at, line in visit.lines {

@@ -1,15 +1,16 @@
 // The stored data, and the changes that can be made to it. Each has to keep rules.stet.
-part rules
+part rules, correction_rules
 
 import server/saved_state { Tx }
 import server/store
 import ./bags { Bag, Count }
 import ./cash { Cash }
 import ./coins { Coins }
+import ./corrections { Amendment, Books }
 import ./machines { Machine, Products, Setup }
 import ./refusals { Refusal }
 import ./values { Amount, CashMeter, Id, ItemMeter, Note }
-import ./visits { Submission, Visit }
+import ./visits { Line, Submission, Visit }
 
 // Visits and bags are on disk, since at their caps they would take gigabytes of memory.
 pub type State {
@@ -17,6 +18,7 @@ pub type State {
   // by machine and seq
   pub readonly visits: store.Table<(Text, Int), Visit, store.OnDisk> = store.Table(),
   pub readonly bags: store.Table<Text, Bag, store.OnDisk, BagIndexes> = store.Table(),  // by seal
+  pub readonly corrections_made: Size = 0,  // to all visits together
 }
 
 pub State is store.Tables
@@ -27,10 +29,16 @@ MachineIndexes is store.Indexes<Text, Machine> {
   fn add_keys(edit self, _id: Text, machine: Machine) { @driver.add(machine.driver) }
 }
 
-pub data BagIndexes { state: store.Index<Text> }
+pub data BagIndexes {
+  state: store.Index<Text>,
+  visit: store.Index<(Text, Int)>,  // A machine's next bag may be thousands of visits away.
+}
 
 BagIndexes is store.Indexes<Text, Bag> {
-  fn add_keys(edit self, _seal: Text, bag: Bag) { @state.add(bag.state.name) }
+  fn add_keys(edit self, _seal: Text, bag: Bag) {
+    @state.add(bag.state.name)
+    @visit.add((bag.machine, bag.seq))
+  }
 }
 
 pub const database = saved_state.Database<State>.new()
@@ -44,11 +52,14 @@ pub data Caps {
   machines_per_driver: Size = 500,
   visits: Size = 500_000,
   visits_per_machine: Size = 10_000,
+  corrections: Size = 50_000,
+  corrections_per_visit: Size = 10,
 }
 
 // The numbers are repeated, so that a slip in a default above fails the routes' claims.
 pub spec fn Caps.are_as_specified(self) -> Bool {
   (@machines, @machines_per_driver, @visits, @visits_per_machine) == (2000, 500, 500_000, 10_000)
+    and (@corrections, @corrections_per_visit) == (50_000, 10)
 }
 
 // Whether this is `earlier` with `machine` stored under `id`, and no other difference.
@@ -190,6 +201,60 @@ pub fn State.add_visit(edit self, id: Str, sent: Submission, caps: Caps = Caps {
   }
 
   visit
+}
+
+fn State.books(self, id: Str, seq: Int) -> Books? {
+  Books {
+    machine: try @machines.get(id),
+    visit: try @visits.get((id, seq)),
+    next: @visits.get((id, seq + 1)),
+  }
+}
+
+// Corrects a visit, and all that was worked out from it. If this fails after an edit, the store
+// saves none of them.
+pub fn State.correct_visit(edit self, id: Str, sent: Amendment, caps: Caps = Caps {}) -> Visit {
+  seq = sent.seq
+  was = @books(id, seq) else fail Refusal.not_found
+  books = was.corrected_by(sent) else return was.visit
+  @machines.put(id, books.machine)
+  @visits.put((id, seq), books.visit)
+  if books.next is some(next) { @visits.put((id, seq + 1), next) }
+
+  // Changes that go into one bag are added up first, since a closed bag allows those that cancel.
+  own_cents = books.visit.metered - was.visit.metered
+  next_cents = (books.next?.metered else 0) - (was.next?.metered else 0)
+  if was.visit.seal is none {
+    @move_cash(id, seq, own_cents + next_cents)
+  } else {
+    @move_cash(id, seq, own_cents)
+    @move_cash(id, seq + 1, next_cents)
+  }
+
+  if was.visit.corrections.size >= caps.corrections_per_visit
+      or @corrections_made >= caps.corrections {
+    fail Refusal.limit
+  }
+
+  @corrections_made += 1
+  books.visit
+}
+
+// Adds to the cash that was metered at a visit, in the bag that it went into or else in the
+// machine.
+fn State.move_cash(edit self, id: Str, seq: Int, cents: Int) {
+  if cents == 0 { return }
+  var machine = @machine(id)
+  if @bags.all_by(it => it.visit).under(id).from((id, seq)).limit(1).keys().first() is some(seal) {
+    var bag = @bag(seal)
+    bag.move_expected(cents)
+    @bags.put(seal, bag)
+    machine.cash.open += cents
+  } else {
+    machine.cash.unbagged += cents
+  }
+
+  @machines.put(id, machine)
 }
 
 pub fn State.count_bag(edit self, seal: Str, counter: Str, coins: Coins) -> Bag {

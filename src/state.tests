@@ -257,6 +257,8 @@ test "the caps are the spec's, and no table has a lower one of its own" {
     machines_per_driver: 500,
     visits: 500_000,
     visits_per_machine: 10_000,
+    corrections: 50_000,
+    corrections_per_visit: 10,
   }
 
   expect Caps {} == spec_caps
@@ -264,4 +266,125 @@ test "the caps are the spec's, and no table has a lower one of its own" {
   state = State {}
   expect state.machines.max_rows >= 2000
   expect state.visits.max_rows >= 500_000 and state.bags.max_rows >= 500_000
+}
+
+fn amendment(seq: Seq, cash_meter: CashMeter) -> Amendment {
+  Amendment { seq, cash_meter, refills: submission(seq).refills, manager: "meg", note: "typo" }
+}
+
+// Machine a, with a visit for each of these seals. Each metered 100.
+fn with_visits(seals: [Id?]) -> State {
+  var state = State {}
+  _ = state.add_machine("a", machine_of("dan"), true)
+  for at, seal in seals {
+    _ = state.add_visit("a", Submission { ..submission(at + 1, seal), cash_meter: 100 * (at + 1) })
+  }
+
+  state
+}
+
+// As in the store, a change that fails leaves nothing behind.
+fn corrected(before: State, seq: Seq, cash_meter: CashMeter, caps: Caps = Caps {}) -> State {
+  var state = copy before
+  _ = state.correct_visit("a", amendment(seq, cash_meter), caps)
+  expect rule_broken_by(before, after => {
+    _ = after.correct_visit("a", amendment(seq, cash_meter), caps)
+  }) == "none"
+
+  state
+}
+
+// What each bag expects, in the order of their seals, and then the unbagged cash.
+fn cash_of(state: State) -> List<Int> {
+  state.bags.all().values().map(bag => Int(bag.expected)) + [state.machine("a").cash.unbagged]
+}
+
+test "corrected cash belongs to the machine's next bag, however much later, or else is unbagged" {
+  var state = with_visits(["S3", none, none, "S1", "S2", none])
+  _ = state.add_machine("a0", machine_of("dan"), true)
+  _ = state.add_visit("a0", submission(1, "S4"))
+  expect cash_of(state) == [300, 100, 100, 100, 100]
+  expect cash_of(corrected(state, 1, 130)) == [270, 100, 130, 100, 100]
+  expect cash_of(corrected(state, 2, 230)) == [300, 100, 100, 100, 100]
+  expect cash_of(corrected(state, 4, 430)) == [330, 70, 100, 100, 100]
+  expect cash_of(corrected(state, 5, 530)) == [300, 130, 100, 100, 70]
+  expect cash_of(corrected(state, 6, 630)) == [300, 100, 100, 100, 130]
+}
+
+test "a closed bag refuses just the corrections that would change what it expects" {
+  var state = with_visits(["S1", none, none, "S2", none])
+  _ = state.settle_bag("S2", 0, "lost")
+  for seq in [Seq(1), Seq(4)] {
+    expect corrected(state, seq, 100 * seq + 30) fails Refusal.bag_closed
+  }
+
+  for seq in [Seq(2), Seq(3), Seq(5)] {
+    expect corrected(state, seq, 100 * seq + 30).bag("S2") == state.bag("S2")
+  }
+}
+
+test "corrections are capped in all and for each visit, after every other check" {
+  caps = Caps { corrections: 3, corrections_per_visit: 2 }
+  var state = corrected(corrected(with_visits(["S1", "S2"]), 1, 101, caps), 1, 102, caps)
+  expect corrected(state, 1, 103, caps) fails Refusal.limit
+  state = corrected(state, 2, 201, caps)
+  expect corrected(state, 2, 202, caps) fails Refusal.limit
+
+  expect corrected(state, 1, 102, caps).corrections_made == 3  // It repeats the figures.
+  _ = state.settle_bag("S2", 0, "lost")
+  expect corrected(state, 1, 103, caps) fails Refusal.bag_closed
+}
+
+// Returns the rule that's broken if this edit is made along with a second correction of visit
+// `seq`.
+fn rule_broken_by_correction(seq: Seq, change: fn(edit Books)) -> Text {
+  before = corrected(with_visits([none, none]), seq, 100 * seq + 1)
+  rule_broken_by(before, state => {
+    _ = state.correct_visit("a", amendment(seq, 100 * seq + 30))
+    var books = state.books("a", seq) else panic("it was just corrected")
+    change(edit books)
+    state.machines.put("a", books.machine)
+    state.visits.put(("a", seq), books.visit)
+    if books.next is some(next) { state.visits.put(("a", seq + 1), next) }
+  })
+}
+
+test "the rules refuse a correction that rewrites the record, or is worked out wrongly" {
+  seq = each(Seq(1), Seq(2))
+  expect rule_broken_by_correction(seq, _ => {}) == "none"
+  for broken in [
+    rule_broken_by_correction(seq, books => books.visit.driver = "dee"),
+    rule_broken_by_correction(seq, books => books.visit.seal = "S1"),
+    rule_broken_by_correction(seq, books => books.visit.cash_meter += 1),
+    rule_broken_by_correction(seq, books => books.visit.lines[0].refill.meter = 1),
+    rule_broken_by_correction(seq, books => books.visit.corrections[0].note = "other"),
+    rule_broken_by_correction(seq, books => books.visit.corrections[1].was.cash_meter = 0),
+    rule_broken_by_correction(seq, books => books.visit.corrections.truncate(1)),
+    rule_broken_by_correction(seq, books => books.machine.cash_meter = 0),
+    rule_broken_by_correction(seq, books => books.machine.was_reset = true),
+    rule_broken_by_correction(seq, books => { _ = books.machine.cash.collect(5, has_seal: false) }),
+    rule_broken_by_correction(1, books => if edit books.next is some(next) {
+      next.cash_meter += 1
+    }),
+    rule_broken_by_correction(1, books => if edit books.next is some(next) {
+      next.follows_reset = true
+    }),
+  ] {
+    expect broken.contains("only as a correction requires")
+  }
+}
+
+test "the rules refuse a correction that isn't counted, or cash that changes bags without one" {
+  before = with_visits(["S1", "S2"])
+  uncounted = rule_broken_by(before, state => {
+    _ = state.correct_visit("a", amendment(1, 130))
+    state.corrections_made = 0
+  })
+
+  moved = rule_broken_by(before, state => {
+    state.move_cash("a", 1, 30)
+    state.move_cash("a", 2, -30)
+  })
+
+  expect uncounted.contains("and counted") and moved.contains("a bag is only corrected")
 }
