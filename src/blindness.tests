@@ -2,7 +2,7 @@
 // anything different by any route. This also covers the filtered list, where the proofs stop.
 import server/scenarios { Reply, TestClient }
 import server/two_worlds
-import ./scene { caller, cat, col, m1, meg, outcome, visit, with_server }
+import ./scene { caller, cat, col, m1, m1_correction, meg, outcome, visit, with_server }
 
 with scenarios
 
@@ -20,6 +20,7 @@ fn try_managers_writes(counter: TestClient) {
   for (path, body) in [
     ("/machines/m1/driver", `{"driver":"driver-dee"}`),
     ("/machines/m1/reset", `{"cashMeter":537,"slots":[{"slot":"A1","meter":0}]}`),
+    ("/machines/m1/visits/1/correct", m1_correction),
     ("/bags/S1/settle", `{"amount":637,"note":"mine"}`),
   ] {
     expect outcome(counter.post(path, body)) == "403 forbidden"
@@ -78,6 +79,26 @@ test "a counter can't tell how a bag that they didn't count was settled" {
     )
 
     try_managers_writes(col())
+    worlds.also_get(filters)
+  })
+}
+
+test "a counter can't tell whether a bag's visit was corrected" {
+  set_time_limit(120s)
+  two_worlds.run(with_server, worlds => {
+    _ = meg().post("/machines", m1)
+    _ = visit("m1", 1, 537, "S1")
+    _ = count(cat(), "S1", `{"25":22}`)
+
+    // In one world, the bag comes to expect just what was counted.
+    _ = worlds.secretly_either(
+      owner: meg(),
+      outsiders: [cat(), col()],
+      () => meg().post("/machines/m1/visits/1/correct", m1_correction),
+      () => meg().get("/machines/m1/visits/1"),
+    )
+
+    for counter in [cat(), col()] { try_managers_writes(counter) }
     worlds.also_get(filters)
   })
 }

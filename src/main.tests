@@ -66,6 +66,7 @@ const routes: List<(Text, Text, Text)> = [
   ("POST", "/machines/x/reset", "manager"),
   ("POST", "/machines/x/visits", "driver"),
   ("GET", "/machines/x/visits/1", "manager driver"),
+  ("POST", "/machines/x/visits/1/correct", "manager"),
   ("GET", "/machines/x/report", "manager"),
   ("GET", "/bags", "manager counter"),
   ("GET", "/bags/x", "manager counter"),

@@ -48,6 +48,10 @@ pub const m1 = `{"id":"m1","driver":"driver-dan","tolerance":10,"cashMeter":9999
 pub const m1_visit = `{"seq":1,"cashMeter":500,"seal":"S1",`
   + `"slots":[{"slot":"A1","meter":2,"found":5,"removed":1,"added":12}]}`
 
+// A correction of that visit, after which its bag expects 550.
+pub const m1_correction = `{"cashMeter":450,"note":"typo",`
+  + `"slots":[{"slot":"A1","meter":1,"found":5,"removed":1,"added":10}]}`
+
 // Dan's visit to a machine like m1, which finds its slot as it was created.
 pub fn visit(machine: Str, seq: Int, cash_meter: Int, seal: Str?) -> Reply {
   body = json.object().put("seq", seq).put("cashMeter", cash_meter).opt_text("seal", seal)

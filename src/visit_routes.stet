@@ -1,19 +1,21 @@
 // The routes for visits.
-import json { Json }
+import json { Json, Node }
 import server/http { Later, Request, Response }
 import server/verbs { Verbs }
 import ./bodies { valid }
-import ./callers { Allowed, Drivers, ManagersAndDrivers }
+import ./callers { Allowed, Drivers, Managers, ManagersAndDrivers }
+import ./corrections { Amendment }
 import ./machines { Machine }
 import ./refusals { Refusal, as_error }
 import ./slots { Outcome, Refill }
 import ./state { State, database }
-import ./values { CashMeter, ItemMeter, Items, Seq }
+import ./values { CashMeter, Id, ItemMeter, Items, Note, Seq }
 import ./visits { Correction, Line, Submission, Visit }
 
 pub fn add_routes(edit router: http.Router<Text>) {
   router.write("POST /machines/:id/visits", submit)
   router.read("GET /machines/:id/visits/:seq", show)
+  router.write("POST /machines/:id/visits/:seq/correct", correct)
 }
 
 data LineAnswer {
@@ -77,22 +79,25 @@ fn line_answer(slot: Str, line: Line) -> LineAnswer {
   LineAnswer { slot, meter, found, removed, added, sold, missing, stock }
 }
 
-fn read_submission(body: http.Body) -> Submission {
-  doc = bodies.parse(body, ["seq", "cashMeter", "seal", "slots"], slot_fields: [
-    "slot", "meter", "found", "removed", "added",
-  ])
+const refill_fields = ["slot", "meter", "found", "removed", "added"]
 
+fn read_refills(sent: Node) -> Map<Id, Refill> {
+  bodies.slots(sent, (_, slot) => Refill {
+    meter: valid(ItemMeter.of(bodies.int(slot, "meter"))),
+    found: valid(Items.of(bodies.int(slot, "found"))),
+    removed: valid(Items.of(bodies.int(slot, "removed"))),
+    added: valid(Items.of(bodies.int(slot, "added"))),
+  })
+}
+
+fn read_submission(body: http.Body) -> Submission {
+  doc = bodies.parse(body, ["seq", "cashMeter", "seal", "slots"], slot_fields: refill_fields)
   sent = doc.root()
   Submission {
     seq: valid(Seq.of(bodies.int(sent, "seq"))),
     cash_meter: valid(CashMeter.of(bodies.int(sent, "cashMeter"))),
     seal: if bodies.field(sent, "seal").has_value() { bodies.id(sent, "seal") } else { none },
-    refills: bodies.slots(sent, (_, slot) => Refill {
-      meter: valid(ItemMeter.of(bodies.int(slot, "meter"))),
-      found: valid(Items.of(bodies.int(slot, "found"))),
-      removed: valid(Items.of(bodies.int(slot, "removed"))),
-      added: valid(Items.of(bodies.int(slot, "added"))),
-    }),
+    refills: read_refills(sent),
   }
 }
 
@@ -141,4 +146,28 @@ fn show(caller: Allowed<ManagersAndDrivers>, request: Request, id: Str, seq: Str
       answer(id, machine, number, visit)
     })
   })
+}
+
+fn seq_named(name: Str) -> Seq? { Seq.of(try values.number_named(name)) }
+
+fn correct(
+  caller: Allowed<Managers>,
+  request: Request,
+  body: http.Body,
+  id: Later<Text>,
+  seq: Later<Text>,
+) -> Response {
+  claim before State.correct_visit(caps: caps) { caps.are_as_specified() }
+
+  doc = bodies.parse(body, ["cashMeter", "slots", "note"], slot_fields: refill_fields)
+  cash_meter = valid(CashMeter.of(bodies.int(doc.root(), "cashMeter")))
+  refills = read_refills(doc.root())
+  note = valid(Note.of(bodies.text(doc.root(), "note")))
+  machine_id = id.read()
+  number = seq_named(seq.read()) else fail Refusal.not_found.error()
+  sent = Amendment { seq: number, cash_meter, refills, manager: caller.by.id, note }
+  database.write(request, caller.by, (state, _) => as_error(() => {
+    visit = state.correct_visit(machine_id, sent)
+    http.json_of(200, answer(machine_id, state.machine(machine_id), number, visit))
+  }))
 }
