@@ -49,20 +49,41 @@ table Target | tolerance: Int | cash_meter: Int | stock_b: Int | stock_a: Int {
   second     | 250            | 99_999_900      | 10           | 1
 }
 
+// How far a correction moves a reading.
+table Shift | cents: Int | items: Int {
+  nothing   | 0          | 0
+  up        | 100        | 1
+  down      | -100       | -1
+  far_up    | 49_999_849 | 499_998
+  far_down  | -12_345    | -40
+}
+
+// Where a reset leaves the meters: about to wrap, just where they were, or with one of them moved.
+type Readings = near_wrap | repeated | cash_moved | slot_moved
+
 type Seal = s1 | s2 | s3
 type Counter = cat | col | cy
 type Driver = dan | dee
 type Offset = Int where -6 <= it <= 6
-type Age = Int where 0 <= it <= 2
+type Age = Int where 0 <= it <= 3
 
-// What differs when a stored visit is sent again. The first two are retries.
-type Difference = nothing | slot_order | cash_meter | seal | swapped_slots | skipped_seq
+// What differs when a stored visit is sent again. The first two are retries, and so is the
+// last if no correction has changed the figures.
+type Difference =
+  | nothing
+  | slot_order
+  | cash_meter
+  | seal
+  | swapped_slots
+  | skipped_seq
+  | as_corrected
 
 type Action =
   | visit(Target, (Sale, Work), (Sale, Work), Takings, Seal?)  // to slots B and A
   | resend(Target, Age, Driver, Difference)
   | assign(Target, Driver)
-  | reset(Target)
+  | reset(Target, Readings)
+  | correct(Target, Age, (Shift, Work?), (Shift, Work?), Shift)  // slots B and A, and the cash
   | count(Seal, Counter, Miss)
   | settle(Seal, Offset)
   | crash
@@ -132,7 +153,12 @@ data Bag {
 
 Bag is Json { writes_null = true }
 
-data Model { machines: List<Machine>, visits: List<Visit> = [], bags: Map<Seal, Bag> = Map() }
+data Model {
+  machines: List<Machine>,
+  visits: List<Visit> = [],
+  bags: Map<Seal, Bag> = Map(),
+  resets: List<Machine> = [],  // each machine as a reset left it, oldest first
+}
 
 fn new_machine(target: Target) -> Machine {
   Machine {
@@ -242,7 +268,7 @@ fn Model.resend(self, target: Target, age: Age, driver: Driver, difference: Diff
   visits = @visits_to(target)
   if visits.is_empty() { return }
   stored = visits.reversed()[age % visits.size]
-  var sent = copy stored
+  var sent = as_first_sent(stored)
   match difference {
     :nothing => {}
     :slot_order => sent.slots.reverse()
@@ -253,16 +279,39 @@ fn Model.resend(self, target: Target, age: Age, driver: Driver, difference: Diff
       sent.slots[1].slot = "B"
     }
     :skipped_seq => sent.seq = visits.size + 2
+    :as_corrected => sent = stored
   }
 
   reply = caller("driver-{driver}").post("/machines/{target}/visits", submission(sent))
   if @machines[Int(target)].driver != "driver-{driver}" {
     expect outcome(reply) == "403 forbidden"
-  } else if in_name_order(sent) == in_name_order(stored) {
+  } else if in_name_order(sent) == in_name_order(as_first_sent(stored)) {
     expect whole(reply) == "200 {json.encode(stored)}"
   } else {
     expect outcome(reply) == "409 bad_seq"
   }
+}
+
+fn figures_of(visit: Visit) -> Figures {
+  slots = visit.slots.map(it => {
+    Refill { slot: it.slot, meter: it.meter, found: it.found, removed: it.removed, added: it.added }
+  })
+
+  Figures { cash_meter: visit.cash_meter, slots }
+}
+
+// What was sold and missing is left for `replay` to work out.
+fn with_figures(visit: Visit, figures: Figures) -> Visit {
+  slots = figures.slots.map(refill => {
+    Refill { slot, meter, found, removed, added } = refill
+    Line { slot, meter, found, removed, added, sold: 0, missing: 0, stock: found - removed + added }
+  })
+
+  Visit { ..visit, cash_meter: figures.cash_meter, slots }
+}
+
+fn as_first_sent(visit: Visit) -> Visit {
+  with_figures(visit, visit.corrections.first()?.was else figures_of(visit))
 }
 
 fn in_name_order(visit: Visit) -> Text {
@@ -277,14 +326,118 @@ fn Model.assign(edit self, target: Target, driver: Driver) {
   expect whole(reply) == "200 {json.encode(machine)}"
 }
 
-// Every meter is then about to wrap.
-fn Model.reset(edit self, target: Target) {
+fn Model.reset(edit self, target: Target, readings: Readings) {
   edit machine = @machines[Int(target)]
-  machine.cash_meter = 99_999_990
-  machine.slots[0].meter = 999_998
-  machine.slots[1].meter = 999_999
-  sent = `{"cashMeter":99999990,"slots":[{"slot":"A","meter":999999},{"slot":"B","meter":999998}]}`
+  match readings {
+    :near_wrap => {
+      machine.cash_meter = 99_999_990
+      machine.slots[0].meter = 999_998
+      machine.slots[1].meter = 999_999
+    }
+    :repeated => {}
+    :cash_moved => machine.cash_meter = (machine.cash_meter + 100) % 100_000_000
+    :slot_moved => machine.slots[1].meter = (machine.slots[1].meter + 1) % 1_000_000
+  }
+
+  sent = json.encode(Machine { ..machine, slots: machine.slots.reversed() })
   expect whole(meg().post("/machines/{target}/reset", sent)) == "200 {json.encode(machine)}"
+  @resets.push(machine)
+}
+
+fn Model.replay_resets(self, edit machine: Machine) {
+  for reset in @resets {
+    if reset.id != machine.id or reset.seq != machine.seq { continue }
+    machine.cash_meter = reset.cash_meter
+    for at, slot in reset.slots { machine.slots[at].meter = slot.meter }
+  }
+}
+
+// Works out a machine's whole life again, from its creation, its visits' figures and its resets
+// (P8).
+fn Model.replay(edit self, target: Target) {
+  var machine = Machine { ..new_machine(target), driver: @machines[Int(target)].driver }
+  var unbagged = 0
+  @replay_resets(edit machine)
+  for index in 0..@visits.size {
+    edit visit = @visits[index]
+    if visit.machine != machine.id { continue }
+    visit.metered = (visit.cash_meter - machine.cash_meter).floor_mod(100_000_000)
+    for at in 0..2 {
+      edit line = visit.slots[at]
+      line.sold = (line.meter - machine.slots[at].meter).floor_mod(1_000_000)
+      line.missing = machine.slots[at].stock - line.sold - line.found
+      machine.slots[at].meter = line.meter
+      machine.slots[at].stock = line.stock
+    }
+
+    unbagged += visit.metered
+    if visit.seal is some(seal) {
+      edit bag =
+        @bags.get(Seal.from_name(seal) else panic("it's one of ours")) else panic("it has a bag")
+      bag.expected = unbagged
+      unbagged = 0
+    }
+
+    machine.cash_meter = visit.cash_meter
+    machine.seq = visit.seq
+    @replay_resets(edit machine)
+  }
+
+  @machines[Int(target)] = machine
+}
+
+// Why this replayed model can't take the place of `earlier`, if it can't.
+fn Model.refusal(self, earlier: Model) -> Str? {
+  lines = @visits.flat_map(visit => visit.slots)
+  if @visits.any(visit => visit.metered >= 50_000_000) or lines.any(line => line.sold >= 500_000) {
+    return "422 bad_meter"
+  }
+
+  if lines.any(line => line.slot == "A" and line.stock > 8) { return "422 bad_stock" }
+  if earlier.bags.any((seal, bag) => bag.accepted is not none and @bags.get(seal) != some(bag)) {
+    return "409 bag_closed"
+  }
+
+  if @visits.any(visit => visit.corrections.size > 10) { "409 limit" } else { none }
+}
+
+fn Model.correct(edit self, target: Target, age: Age, jobs: [(Shift, Work?)], cash: Shift) {
+  visits = @visits_to(target)
+  if visits.is_empty() { return }
+  stored = visits.reversed()[age % visits.size]
+  var figures = figures_of(stored)
+  figures.cash_meter = (figures.cash_meter + cash.cents).floor_mod(100_000_000)
+  for at, (shift, new_work) in jobs {
+    edit refill = figures.slots[at]
+    refill.meter = (refill.meter + shift.items).floor_mod(1_000_000)
+    if new_work is some(work) {
+      refill = Refill { ..refill, found: work.found, removed: work.removed, added: work.added }
+    }
+  }
+
+  note = "after {stored.corrections.size}"
+  index = @visits.find(stored) else panic("it came from there")
+  var corrected = copy self
+  if figures != figures_of(stored) {
+    corrected.visits[index] = with_figures(stored, figures)
+    corrected.visits[index].corrections.push(Correction {
+      manager: "manager-meg",
+      note,
+      was: figures_of(stored),
+    })
+
+    corrected.replay(target)
+  }
+
+  sent = json.encode(Figures { ..figures, slots: figures.slots.reversed() })
+  body = sent.trim_suffix("}") + `,"note":` + json.quote(note) + "}"
+  reply = meg().post("/machines/{target}/visits/{stored.seq}/correct", body)
+  if corrected.refusal(self) is some(refusal) {
+    expect outcome(reply) == refusal
+  } else {
+    expect whole(reply) == "200 {json.encode(corrected.visits[index])}"
+    self = corrected
+  }
 }
 
 fn Bag.close(edit self, state: Str, accepted: Int) {
@@ -421,7 +574,8 @@ fn play(actions: [Action]) {
           model.visit(target, [at_b, at_a], takings, seal)
         :resend(target, age, driver, difference) => model.resend(target, age, driver, difference)
         :assign(target, driver) => model.assign(target, driver)
-        :reset(target) => model.reset(target)
+        :reset(target, readings) => model.reset(target, readings)
+        :correct(target, age, at_b, at_a, cash) => model.correct(target, age, [at_b, at_a], cash)
         :count(seal, counter, miss) => model.count(seal, counter, miss)
         :settle(seal, offset) => model.settle(seal, 150 + offset)
         :crash => {
@@ -468,8 +622,62 @@ test "after a reassignment and a reset, every kind of count and resent visit agr
   resends = Difference.all.map(difference => Action.resend(:second, 1, :dee, difference))
   play(
     sealing
-      + [:assign(:second, :dee), :reset(:second), :resend(:second, 0, :dan, :nothing)]
+      + [:assign(:second, :dee), :reset(:second, :near_wrap), :resend(:second, 0, :dan, :nothing)]
       + resends
       + [:count(:s3, :cat, miss), :count(:s1, :col, miss)]
   )
+}
+
+// One machine's visits, with and without seals, on which small corrections are mostly accepted.
+fn small_visit(seal: Seal?) -> Action {
+  :visit(:first, (:few, :swapped), (:few, :topped_up), :coins, seal)
+}
+
+// Generated calls seldom correct the same machine twice, so these are all about one.
+type Step =
+  | visit(Seal?)
+  | reset(Readings)
+  | correct_cash(Age, Shift)
+  | correct_slots(Age, (Shift, Work?), (Shift, Work?))
+  | count(Seal, Counter, Miss)
+  | settle(Seal)
+
+type Steps = List<Step> where it.size <= 16
+
+test "the server agrees with the model as one machine's visits are corrected" (steps: Steps) {
+  set_time_limit(120s)
+  actions: List<Action> = steps.map(step => match step {
+    :visit(seal) => small_visit(seal)
+    :reset(readings) => Action.reset(:first, readings)
+    :correct_cash(age, shift) =>
+      Action.correct(:first, age, (:nothing, none), (:nothing, none), shift)
+    :correct_slots(age, at_b, at_a) => Action.correct(:first, age, at_b, at_a, :nothing)
+    :count(seal, counter, miss) => Action.count(seal, counter, miss)
+    :settle(seal) => Action.settle(seal, 0)
+  })
+
+  resends = Difference.all.map(difference => Action.resend(:first, 1, :dan, difference))
+  play([small_visit(none), small_visit(:s1)] + actions + resends)
+}
+
+test "a correction agrees with the model, whichever reset, seals and closed bag come after it" {
+  set_time_limit(120s)
+  var actions: List<Action> = [small_visit(each(none, some(Seal.s1)))]
+  if each(none, some(Readings.repeated), some(Readings.cash_moved)) is some(readings) {
+    actions.push(:reset(:first, readings))
+  }
+
+  later: Age = each(0, 2)
+  if later > 0 {
+    actions.extend([small_visit(none), small_visit(each(none, some(Seal.s2)))])
+  }
+
+  actions.push(:settle(each(Seal.s1, Seal.s2), 0))
+
+  // The first can bring the cash meter to just where a reset left it.
+  for cash in [Shift.up, Shift.down, Shift.nothing] {
+    actions.push(:correct(:first, later, (:up, :emptied), (:nothing, :swapped), cash))
+  }
+
+  play(actions + [:crash, small_visit(:s3)])
 }
