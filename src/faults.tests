@@ -1,7 +1,9 @@
 // What survives a crash or a bad disk (P6), and calls that are made at the same time (P7).
 import tasks
 import server/scenarios { Reply, power_loss, set_disk_fault, start, wait }
-import ./scene { caller, cat, dan, dee, m1, m1_visit, m2, meg, outcome, visit, with_server }
+import ./scene {
+  caller, cat, dan, dee, m1, m1_correction, m1_visit, m2, meg, outcome, visit, with_server,
+}
 
 with scenarios
 
@@ -282,5 +284,76 @@ test "on a full disk, a new visit is refused and keeps its seal free, and a retr
 
     set_disk_fault(:ok)
     expect outcome(dan().post("/machines/m1/visits", second)) == "201"
+  })
+}
+
+fn correct_first() -> Reply { meg().post("/machines/m1/visits/1/correct", m1_correction) }
+
+const second_visit = `{"seq":2,"cashMeter":800,"seal":"S2",`
+  + `"slots":[{"slot":"A1","meter":3,"found":12,"removed":0,"added":0}]}`
+
+// Checks that both visits, both bags and the report agree on whether `correct_first` has happened.
+fn expect_corrected(is_corrected: Bool) {
+  first = meg().get("/machines/m1/visits/1")
+  second = meg().get("/machines/m1/visits/2")
+  figures = [
+    first.int_at("corrections.size"),
+    first.int_at("metered"),
+    second.int_at("metered"),
+    second.int_at("slots.0.missing"),
+    meg().get("/bags/S1").int_at("expected"),
+    meg().get("/bags/S2").int_at("expected"),
+    meg().get("/machines/m1/report").int_at("products.added"),
+  ]
+
+  expect figures
+    == if is_corrected { [1, 550, 350, 0, 550, 350, 10] } else { [0, 600, 300, 3, 600, 300, 12] }
+}
+
+test "whatever fails, a correction changes both visits and both bags or none, and is recorded once" {
+  set_time_limit(120s)
+  with_server(() => {
+    _ = meg().post("/machines", m1)
+    _ = submit()
+    _ = dan().post("/machines/m1/visits", second_visit)
+    reply = simulate(() => correct_first())
+    wait_if_unsure(reply)
+
+    is_stored = meg().get("/machines/m1/visits/1").int_at("cashMeter") == 450
+    if reply.end is :status(200) { expect is_stored }
+    expect_corrected(is_stored)
+
+    expect outcome(correct_first()) == "200"
+    power_loss()
+    start([])
+    expect_corrected(true)
+    expect outcome(submit()) == "200"
+  })
+}
+
+test "a correction sent twice at once, beside the next visit, is booked once in any order" {
+  with_server(() => {
+    _ = meg().post("/machines", m1)
+    _ = submit()
+    outcomes = outcomes_together(3, i => {
+      if i < 2 { correct_first() } else { dan().post("/machines/m1/visits", second_visit) }
+    })
+
+    expect outcomes == ["200", "200", "201"]
+    expect_corrected(true)
+  })
+}
+
+test "of a correction and a count at once, the count is judged by whichever came first" {
+  with_server(() => {
+    _ = meg().post("/machines", m1)
+    _ = submit()
+    outcomes =
+      outcomes_together(2, i => if i == 0 { correct_first() } else { count_600("counter-cat") })
+
+    bag = meg().get("/bags/S1")
+    expect "{outcomes.join(", ")}: {bag.text_at("state")} {bag.int_at("expected")}" is "200, 201: recount 550"
+      | "201, 409 bag_closed: balanced 600"
+    expect cash_of("m1", "metered") == bag.int_at("expected")
   })
 }
