@@ -1,11 +1,11 @@
 #!/usr/bin/env python3
-"""Reaches the caps on machines and on one machine's visits with the largest bodies, and then kills
-the server to see that it kept them."""
+"""Reaches the caps on machines, on one machine's visits and on one visit's corrections with the
+largest bodies, and kills the server to see that it kept them."""
 import os
 import sys
 
 sys.path.insert(0, os.path.join(os.path.dirname(os.path.abspath(__file__)), "support"))
-from server import DRIVERS, Client, machine, start, timed, visit
+from server import DRIVERS, Client, correction, machine, start, timed, visit
 
 LIMIT = {"error": "limit"}
 
@@ -50,6 +50,16 @@ def check_blindness():
     assert counted == counter.get("/bags/S10000") == {"seal": "S10000", "state": "recount", **hidden}
 
 
+def fill_corrections():
+    manager, path = Client("manager"), "/machines/m0/visits/10000/correct"
+    for short_by in range(1, 11):
+        stored = manager.post(path, correction(10_000, short_by), 200)
+    assert manager.post(path, correction(10_000, 11), 409) == LIMIT
+    assert len(stored["corrections"]) == 10
+    assert manager.get("/bags/S10000")["expected"] == stored["metered"] == 49_999_989
+    assert Client(DRIVERS[0]).post("/machines/m0/visits", visit(10_000, "S10000"), 200) == stored
+
+
 def check_body_sizes():
     """A body in chunks has no stated size, so the server finds out as it reads."""
     for size, name, status in [(65_536, "manager", 200), (65_537, "manager", 413), (65_537, "counter-0", 403)]:
@@ -67,6 +77,7 @@ try:
     server = timed("restart", start)
     timed("reads", check_stored)
     check_blindness()
+    timed("corrections", fill_corrections)
     check_body_sizes()
 finally:
     server.kill()

@@ -73,6 +73,16 @@ def visit(seq, seal):
     }
 
 
+def correction(seq, short_by):
+    """Lowers that visit's cash meter and what it added to every slot, with the longest note."""
+    sent = visit(seq, None)
+    return {
+        "cashMeter": (sent["cashMeter"] - short_by) % 100_000_000,
+        "slots": [{**slot, "added": 1000 - short_by} for slot in sent["slots"]],
+        "note": "\U0001fa99" * 500,
+    }
+
+
 def timed(what, work):
     started = time.monotonic()
     result = work()
