@@ -1,27 +1,12 @@
 // What rules.stet requires of a correction. It's written out again from R15 and R16, so that a slip
-// in corrections.stet can't change the rule too.
-part of state
+// in corrections.stet can't change the rule too. Stored figures are added up as i128s, since a
+// proof has to allow for any Int there.
+import ./cash { Cash }
+import ./corrections { Books }
+import ./machines { Machine }
+import ./visits { Figures, Line, Visit }
 
-// Whether a stored visit has gained a correction.
-fn is_corrected(stored: Visit?, earlier: Visit?) -> Bool {
-  stored is some(visit) and earlier is some(was) and visit.corrections.size > was.corrections.size
-}
-
-// Whether one of this machine's visits has gained a correction since `before`.
-inline fn State.has_corrected(self, before: State, id: Str) -> Bool {
-  not @visits.all_changes(before.visits, ((machine, _), was, visit) => {
-    not (machine == id and is_corrected(visit, was))
-  })
-}
-
-// Whether a corrected visit, the next one and their machine have changed just as they should.
-inline fn State.follows_correction(self, before: State, id: Str, seq: Int) -> Bool {
-  @books(id, seq) is some(books)
-    and before.books(id, seq) is some(was)
-    and is_correction_of(books, was)
-}
-
-fn is_correction_of(books: Books, was: Books) -> Bool {
+pub fn is_correction_of(books: Books, was: Books) -> Bool {
   has_new_figures(books.visit, was.visit)
     and has_new_totals(books, was)
     and match (books.next, was.next) {
@@ -33,36 +18,44 @@ fn is_correction_of(books: Books, was: Books) -> Bool {
     }
 }
 
+// That says nothing of where the metered cash is, which the rules on bags and cents cover.
+pub proof fn leaves_bagging_free(books: Books, was: Books, cash: Cash) {
+  require cash.metered == books.machine.cash.metered
+  claim is_correction_of(Books { ..books, machine: Machine { ..books.machine, cash } }, was)
+    == is_correction_of(books, was)
+}
+
 // Whether a visit has its old figures added to its record, and is measured from where it was
 // before.
-fn has_new_figures(visit: Visit, was: Visit) -> Bool {
+pub fn has_new_figures(visit: Visit, was: Visit) -> Bool {
   (visit.driver, visit.seal, visit.follows_reset) == (was.driver, was.seal, was.follows_reset)
     and visit.corrections.size == was.corrections.size + 1
     and visit.corrections[..was.corrections.size] == was.corrections
-    and visit.corrections[was.corrections.size].was.cash_meter == was.cash_meter
-    and visit.corrections[was.corrections.size].was.refills == was.lines.map(line => line.refill)
-    and visit.metered == (was.metered + visit.cash_meter - was.cash_meter).floor_mod(100_000_000)
+    and are_figures_of(visit.corrections[was.corrections.size].was, was)
+    and visit.metered
+      == (i128(was.metered) + visit.cash_meter - was.cash_meter).floor_mod(100_000_000)
     and visit.lines.size == was.lines.size
     and every at, line in visit.lines { has_same_start(line, was.lines[at]) }
 }
 
-fn has_same_start(line: Line, was: Line) -> Bool {
-  previous_stock = was.outcome.missing + was.outcome.sold + was.refill.found
+fn are_figures_of(figures: Figures, visit: Visit) -> Bool {
+  figures.cash_meter == visit.cash_meter
+    and figures.refills.size == visit.lines.size
+    and every at, line in visit.lines { figures.refills[at] == line.refill }
+}
+
+inline fn has_same_start(line: Line, was: Line) -> Bool {
+  previous_stock = i128(was.outcome.missing) + was.outcome.sold + was.refill.found
   line.outcome.sold
-      == (was.outcome.sold + line.refill.meter - was.refill.meter).floor_mod(1_000_000)
+      == (i128(was.outcome.sold) + line.refill.meter - was.refill.meter).floor_mod(1_000_000)
     and line.outcome.missing == previous_stock - line.outcome.sold - line.refill.found
     and line.outcome.stock == line.refill.found - line.refill.removed + line.refill.added
 }
 
 // Whether the next visit is measured from the corrected one, or still from a reset between them.
-fn is_measured_again(next: Visit, old_next: Visit, visit: Visit, was: Visit) -> Bool {
+pub fn is_measured_again(next: Visit, old_next: Visit, visit: Visit, was: Visit) -> Bool {
   if not next.lines.size == old_next.lines.size == was.lines.size { return false }
-  follows_reset = old_next.follows_reset
-    or (old_next.cash_meter - old_next.metered).floor_mod(100_000_000) != was.cash_meter
-    or any at, line in old_next.lines {
-      (line.refill.meter - line.outcome.sold).floor_mod(1_000_000) != was.lines[at].refill.meter
-    }
-
+  follows_reset = is_reset_between(was, old_next)
   advance = (next.cash_meter - visit.cash_meter).floor_mod(100_000_000)
   metered = if follows_reset { old_next.metered } else { advance }
   next == Visit { ..old_next, metered, follows_reset, lines: next.lines }
@@ -71,16 +64,26 @@ fn is_measured_again(next: Visit, old_next: Visit, visit: Visit, was: Visit) -> 
     }
 }
 
-fn is_sold_since(line: Line, was: Line, previous: Line, follows_reset: Bool) -> Bool {
+// Whether a reset is on record between two visits, or some reading moved between them.
+pub fn is_reset_between(visit: Visit, next: Visit) -> Bool {
+  next.follows_reset
+    or (next.cash_meter - i128(next.metered)).floor_mod(100_000_000) != visit.cash_meter
+    or any at, line in next.lines {
+      (line.refill.meter - i128(line.outcome.sold)).floor_mod(1_000_000)
+        != visit.lines[at].refill.meter
+    }
+}
+
+inline fn is_sold_since(line: Line, was: Line, previous: Line, follows_reset: Bool) -> Bool {
   advance = (line.refill.meter - previous.refill.meter).floor_mod(1_000_000)
   line.refill == was.refill
     and line.outcome.stock == was.outcome.stock
     and line.outcome.sold == (if follows_reset { was.outcome.sold } else { advance })
-    and line.outcome.missing == previous.outcome.stock - line.outcome.sold - line.refill.found
+    and line.outcome.missing == previous.outcome.stock - i128(line.outcome.sold) - line.refill.found
 }
 
 // Whether a machine has its corrected last visit's stocks, and its readings unless it was reset.
-fn ends_at(machine: Machine, old_machine: Machine, visit: Visit, was: Visit) -> Bool {
+pub fn ends_at(machine: Machine, old_machine: Machine, visit: Visit, was: Visit) -> Bool {
   if not machine.slots.size == old_machine.slots.size == was.lines.size { return false }
   was_reset = old_machine.was_reset
     or old_machine.cash_meter != was.cash_meter
@@ -97,13 +100,13 @@ fn ends_at(machine: Machine, old_machine: Machine, visit: Visit, was: Visit) -> 
 }
 
 // Whether a machine's totals have moved by just as much as the two visits' figures.
-fn has_new_totals(books: Books, was: Books) -> Bool { other_totals(books) == other_totals(was) }
+pub fn has_new_totals(books: Books, was: Books) -> Bool { other_totals(books) == other_totals(was) }
 
 // What a machine's other visits metered, added, removed, sold and missed.
-fn other_totals(books: Books) -> (Int, Int, Int, Int, Int) {
+fn other_totals(books: Books) -> (i128, i128, i128, i128, i128) {
   Books { machine, visit, next } = books
   (
-    machine.cash.metered - visit.metered - (next?.metered else 0),
+    i128(machine.cash.metered) - visit.metered - (next?.metered else 0),
     machine.products.added - total_of(books, line => line.refill.added),
     machine.products.removed - total_of(books, line => line.refill.removed),
     machine.products.sold - total_of(books, line => line.outcome.sold),
@@ -111,6 +114,6 @@ fn other_totals(books: Books) -> (Int, Int, Int, Int, Int) {
   )
 }
 
-inline fn total_of(books: Books, amount: fn(Line) -> Int) -> Int {
+inline fn total_of(books: Books, amount: fn(Line) -> i128) -> i128 {
   books.visit.lines.sum(amount) + if books.next is some(next) { next.lines.sum(amount) } else { 0 }
 }

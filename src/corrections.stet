@@ -1,4 +1,8 @@
 // What a manager's correction does to a visit, the next visit and their machine (R14 to R16).
+part correction_proofs
+
+import ./cash { Cash }
+import ./correction_rules
 import ./machines { Machine, Products, Slot }
 import ./meters
 import ./refusals { Refusal }
@@ -18,28 +22,91 @@ pub data Amendment {
 // A visit, its machine and the visit after it. No later visit is measured from its figures.
 pub data Books { machine: Machine, visit: Visit, next: Visit? }
 
+// Whether a visit has just the figures that were sent, with each slot's under its own name.
+pub spec fn has_figures(visit: Visit, sent: Amendment, machine: Machine) -> Bool {
+  visit.cash_meter == sent.cash_meter
+    and sent.refills.size == machine.slots.size
+    and visit.lines.size == machine.slots.size
+    and every at, slot in machine.slots { sent.refills.get(slot.slot) == visit.lines[at].refill }
+}
+
+// Whether a visit has the figures that were sent, and its last correction is signed as they were.
+pub spec fn records(visit: Visit, sent: Amendment, machine: Machine) -> Bool {
+  has_figures(visit, sent, machine)
+    and visit.corrections.last() is some(last)
+    and last.manager == sent.manager
+    and last.note == sent.note
+}
+
+// Whether R14 allows these figures, apart from what they do to bags.
+pub spec fn Books.allow(self, sent: Amendment) -> Bool {
+  is_valid_for(sent, @visit, @machine)
+    and if @next is some(next) {
+      correction_rules.is_reset_between(@visit, next) or leads_to(sent, next, @machine)
+    }
+}
+
+// Whether the new figures pass R2, R3 and R5, measured from where the visit started.
+spec fn is_valid_for(sent: Amendment, visit: Visit, machine: Machine) -> Bool {
+  machine.is_named_once_by(sent.refills)
+    and (visit.metered + sent.cash_meter - visit.cash_meter).floor_mod(100_000_000) < 50_000_000
+    and every at, slot in machine.slots {
+      sent.refills.get(slot.slot) is some(refill) and suits(refill, visit.lines[at], slot)
+    }
+}
+
+spec fn suits(refill: Refill, was: Line, slot: Slot) -> Bool {
+  (was.outcome.sold + refill.meter - was.refill.meter).floor_mod(1_000_000) < 500_000
+    and refill.removed <= refill.found <= slot.capacity
+    and refill.found - refill.removed + refill.added <= slot.capacity
+}
+
+// Whether the next visit's advances pass R2, measured from the new readings.
+spec fn leads_to(sent: Amendment, next: Visit, machine: Machine) -> Bool {
+  (next.cash_meter - sent.cash_meter).floor_mod(100_000_000) < 50_000_000
+    and every at, slot in machine.slots {
+      sent.refills.get(slot.slot) is some(refill)
+        and (next.lines[at].refill.meter - refill.meter).floor_mod(1_000_000) < 500_000
+    }
+}
+
+// Whether what comes after the visit starts from the stocks that it left, as in all stored books.
+fn Books.are_linked(self) -> Bool {
+  size = @machine.slots.size
+  if @visit.lines.size != size or (@next?.lines.size else size) != size { return false }
+  every at, line in @visit.lines {
+    line.refill.found - line.refill.removed + line.refill.added
+      == if @next is some(next) { previous_stock(next.lines[at]) } else { @machine.slots[at].stock }
+  }
+}
+
 // What a visit was measured from isn't stored, but can be worked back from its own figures.
 fn previous_cash_meter(visit: Visit) -> CashMeter {
   (visit.cash_meter - visit.metered).floor_mod(cash_wrap)
 }
 
+fn previous_stock(line: Line) -> Int {
+  line.outcome.missing + line.outcome.sold + line.refill.found
+}
+
 fn previous_slot(slot: Slot, line: Line) -> Slot {
   meter = (line.refill.meter - line.outcome.sold).floor_mod(item_wrap)
-  Slot { ..slot, meter, stock: line.outcome.missing + line.outcome.sold + line.refill.found }
+  Slot { ..slot, meter, stock: previous_stock(line) }
 }
 
 // The machine with the driver, readings and stocks that it had just before this visit.
 fn just_before(visit: Visit, machine: Machine) -> Machine {
-  Machine {
-    ..machine,
-    driver: visit.driver,
-    cash_meter: previous_cash_meter(visit),
-    slots: List.filled_by(
-      machine.slots.size,
-      at => previous_slot(machine.slots[at], visit.lines[at]),
-    ),
-    was_reset: visit.follows_reset,
+  proved require visit.lines.size == machine.slots.size
+  claim result.slots.size == machine.slots.size and every at, slot in machine.slots {
+    starts_from(visit.lines[at], result.slots[at])
+      and result.slots[at].slot == slot.slot
+      and result.slots[at].capacity == slot.capacity
   }
+
+  var slots = List<Slot>()
+  for at, line in visit.lines { slots.push(previous_slot(machine.slots[at], line)) }
+  cash_meter = previous_cash_meter(visit)
+  Machine { ..machine, driver: visit.driver, cash_meter, slots, was_reset: visit.follows_reset }
 }
 
 // Whether `later`, which is the machine before any next visit, has been reset since this one. Data
@@ -50,14 +117,60 @@ fn is_reset_since(visit: Visit, later: Machine) -> Bool {
     or any at, slot in later.slots { slot.meter != visit.lines[at].refill.meter }
 }
 
-// Works out the next visit again, from the corrected figures of the one before it.
-fn measured_from(figures: Figures, next: Visit, follows_reset: Bool) -> Visit {
-  var visit = Visit { ..next, follows_reset }
-  if not follows_reset {
-    visit.metered =
-      meters.advance(figures.cash_meter, next.cash_meter, cash_wrap) else fail Refusal.bad_meter
+// Works out a visit again with new figures, from the same start, and records those that it had.
+fn amended(was: Visit, machine: Machine, sent: Amendment) -> Visit {
+  proved require was.lines.size == machine.slots.size
+  claim if succeeds { correction_rules.has_new_figures(result, was) }
+  claim succeeds == is_valid_for(sent, was, machine)
+  claim if succeeds { records(result, sent, machine) }
+  claim if succeeds {
+    every at, line in result.lines { line.outcome.stock <= machine.slots[at].capacity }
   }
 
+  Amendment { seq, cash_meter, refills, manager, note } = sent
+  resent = Submission { seq, cash_meter, seal: was.seal, refills }
+  corrections = was.corrections + [Correction { manager, note, was: was.figures() }]
+  start = just_before(was, machine)
+  visit = visits.assess(start, resent)
+  prove visit.metered == (was.metered + visit.cash_meter - was.cash_meter).floor_mod(100_000_000)
+  prove every at, line in visit.lines {
+    line.outcome.sold
+      == (was.lines[at].outcome.sold + line.refill.meter - was.lines[at].refill.meter).floor_mod(
+        1_000_000
+      )
+  }
+
+  prove corrections[..was.corrections.size] == was.corrections
+  Visit { ..visit, corrections }
+}
+
+// Works out the next visit again, from the corrected figures of the one before it.
+fn measured_from(figures: Figures, next: Visit, follows_reset: Bool) -> Visit {
+  proved require figures.refills.size == next.lines.size
+  claim succeeds
+    == (follows_reset
+      or ((next.cash_meter - figures.cash_meter).floor_mod(100_000_000) < 50_000_000
+        and every at, line in next.lines {
+          (line.refill.meter - figures.refills[at].meter).floor_mod(1_000_000) < 500_000
+        }))
+
+  claim if succeeds {
+    advance = (next.cash_meter - figures.cash_meter).floor_mod(100_000_000)
+    metered = if follows_reset { next.metered } else { advance }
+    result == Visit { ..next, metered, follows_reset, lines: result.lines }
+      and result.lines.size == next.lines.size
+      and every at, line in result.lines {
+        is_measured_from(line, next.lines[at], figures.refills[at], follows_reset)
+      }
+  }
+
+  metered = if follows_reset {
+    next.metered
+  } else {
+    meters.advance(figures.cash_meter, next.cash_meter, cash_wrap) else fail Refusal.bad_meter
+  }
+
+  var lines = List<Line>()
   for at, previous in figures.refills {
     Line { refill, outcome } = next.lines[at]
     sold = if follows_reset {
@@ -67,26 +180,37 @@ fn measured_from(figures: Figures, next: Visit, follows_reset: Bool) -> Visit {
     }
 
     missing = previous.found - previous.removed + previous.added - sold - refill.found
-    visit.lines[at].outcome = Outcome { ..outcome, sold, missing }
+    lines.push(Line { refill, outcome: Outcome { ..outcome, sold, missing } })
   }
 
-  visit
+  Visit { ..next, metered, lines, follows_reset }
 }
 
-// Puts `visit` in place of `was` in a machine's totals. Its cash is left to be moved with the bags.
-fn rebook(edit machine: Machine, was: Visit, visit: Visit) {
-  machine.cash.metered += visit.metered - was.metered
-  for at, line in visit.lines {
-    Line { refill, outcome } = was.lines[at]
-    machine.products.added += line.refill.added - refill.added
-    machine.products.removed += line.refill.removed - refill.removed
-    machine.products.sold += line.outcome.sold - outcome.sold
-    machine.products.missing += line.outcome.missing - outcome.missing
+// Puts `lines` in place of `was` in a machine's totals.
+fn rebook(edit totals: Products, was: [Line], lines: [Line]) {
+  proved require was.size == lines.size
+  claim has_swapped(totals, old totals, was, lines)
+  claim net(totals) - net_of(lines) == net(old totals) - net_of(was)
+
+  for at, line in lines {
+    invariant has_swapped(totals, old totals, was[..at], lines[..at])
+    invariant net(totals) - net_of(lines[..at]) == net(old totals) - net_of(was[..at])
+
+    totals.added += line.refill.added - was[at].refill.added
+    totals.removed += line.refill.removed - was[at].refill.removed
+    totals.sold += line.outcome.sold - was[at].outcome.sold
+    totals.missing += line.outcome.missing - was[at].outcome.missing
   }
 }
 
 // Gives a machine the stocks of its corrected last visit, and the readings unless it was reset.
 fn carry_over(edit machine: Machine, visit: Visit, was_reset: Bool) {
+  proved require visit.lines.size == machine.slots.size
+  claim machine.slots.size == visit.lines.size and every at, slot in (old machine).slots {
+    meter = if was_reset { slot.meter } else { visit.lines[at].refill.meter }
+    machine.slots[at] == Slot { ..slot, meter, stock: visit.lines[at].outcome.stock }
+  }
+
   machine.was_reset = was_reset
   if not was_reset { machine.cash_meter = visit.cash_meter }
   for at, line in visit.lines {
@@ -95,42 +219,88 @@ fn carry_over(edit machine: Machine, visit: Visit, was_reset: Bool) {
   }
 }
 
-// Returns the books as corrected, or none if `sent` only repeats the visit's current figures.
+// Returns the books as corrected, or none if `sent` only repeats the visit's current figures. The
+// change in metered cash is left for the caller to put in a bag or in the machine.
 pub fn Books.corrected_by(self, sent: Amendment) -> Books? {
+  require @are_linked()
+  claim (succeeds and result is none) == has_figures(@visit, sent, @machine)
+  claim succeeds == (has_figures(@visit, sent, @machine) or @allow(sent))
+  claim if succeeds and result is some(books) { books.have_outline_of(self) }
+  claim if succeeds and result is some(books) { records(books.visit, sent, @machine) }
+  claim if succeeds and result is some(books) { correction_rules.is_correction_of(books, self) }
+  claim if succeeds and result is some(books) {
+    visits.unaccounted(books.machine) == visits.unaccounted(@machine)
+  }
+
   refills = @machine.in_slot_order(sent.refills) else fail Refusal.slot_mismatch
   figures = Figures { cash_meter: sent.cash_meter, refills }
   if figures == @visit.figures() { return none }
 
-  // The answer is saved below, since the new readings may happen to be those of an unrecorded
-  // reset.
-  later = if @next is some(next) { just_before(next, @machine) } else { @machine }
+  next = @next else return @with_last_corrected(sent)
+  @with_earlier_corrected(sent, figures, next)
+}
+
+// Here and below, a reset that only a moved reading showed is put on record, since the new readings
+// may happen to be the reset's.
+fn Books.with_last_corrected(self, sent: Amendment) -> Books {
+  proved require @are_linked(), @next is none
+  claim succeeds == @allow(sent)
+  claim if succeeds { result.have_outline_of(self) }
+  claim if succeeds { records(result.visit, sent, @machine) }
+  claim if succeeds { correction_rules.is_correction_of(result, self) }
+  claim if succeeds {
+    visits.unaccounted(result.machine) == visits.unaccounted(@machine)
+  }
+
+  visit = amended(@visit, @machine, sent)
+  var machine = @machine
+  carry_over(edit machine, visit, was_reset: is_reset_since(@visit, @machine))
+  rebook(edit machine.products, @visit.lines, visit.lines)
+  machine.cash.metered += visit.metered - @visit.metered
+  prove correction_rules.ends_at(machine, @machine, visit, @visit)
+  proof stocks_move_alike(visit.lines, @visit.lines, machine.slots, @machine.slots)
+  Books { machine, visit, next: none }
+}
+
+fn Books.with_earlier_corrected(self, sent: Amendment, figures: Figures, old_next: Visit) -> Books {
+  proved require @are_linked(), @next == old_next
+  proved require figures.cash_meter == sent.cash_meter,
+    figures.refills.size == @machine.slots.size,
+    every at, slot in @machine.slots { sent.refills.get(slot.slot) == figures.refills[at] }
+  claim succeeds == @allow(sent)
+  claim if succeeds { result.have_outline_of(self) }
+  claim if succeeds { records(result.visit, sent, @machine) }
+  claim if succeeds { correction_rules.is_correction_of(result, self) }
+  claim if succeeds {
+    visits.unaccounted(result.machine) == visits.unaccounted(@machine)
+  }
+
+  later = just_before(old_next, @machine)
   was_reset = is_reset_since(@visit, later)
+  prove every at, line in old_next.lines {
+    later.slots[at].meter == (line.refill.meter - line.outcome.sold).floor_mod(1_000_000)
+  }
+
+  prove was_reset == correction_rules.is_reset_between(@visit, old_next)
 
   // The next visit comes first, so that its misread meter is reported before this one's bad stock.
-  new_next: Visit? = if @next is some(next) {
-    measured_from(figures, next, was_reset)
-  } else {
-    none
-  }
-
-  resent = Submission {
-    seq: sent.seq,
-    cash_meter: sent.cash_meter,
-    seal: @visit.seal,
-    refills: sent.refills,
-  }
-
-  var visit = visits.assess(just_before(@visit, @machine), resent)
-  visit.corrections = @visit.corrections
-    + [Correction { manager: sent.manager, note: sent.note, was: @visit.figures() }]
-
+  next = measured_from(figures, old_next, was_reset)
+  visit = amended(@visit, @machine, sent)
   var machine = @machine
-  rebook(edit machine, @visit, visit)
-  if @next is some(was) and new_next is some(next) {
-    rebook(edit machine, was, next)
-  } else {
-    carry_over(edit machine, visit, was_reset)
+  rebook(edit machine.products, @visit.lines, visit.lines)
+  rebook(edit machine.products, old_next.lines, next.lines)
+  machine.cash.metered += visit.metered - @visit.metered + next.metered - old_next.metered
+  prove every at, line in visit.lines { line.refill == figures.refills[at] }
+  prove correction_rules.has_new_totals(Books { machine, visit, next }, self)
+  prove every at, line in next.lines {
+    is_measured_from(line, old_next.lines[at], visit.lines[at].refill, was_reset)
   }
 
-  Books { machine, visit, next: new_next }
+  prove every line in visit.lines {
+    line.outcome.stock == line.refill.found - line.refill.removed + line.refill.added
+  }
+
+  prove correction_rules.is_measured_again(next, old_next, visit, @visit)
+  proof moves_cancel(visit.lines, @visit.lines, next.lines, old_next.lines)
+  Books { machine, visit, next }
 }

@@ -91,15 +91,18 @@ pub State is saved_state.Stored {
     kept_cents = tx.keeps_rule("no cent goes unaccounted for", cents_add_up)
     proved require kept_cents
 
-    bags_add_up = after.totals_bags(
+    open_adds_up = after.totals_bags(
       before,
       bag => if bag.is_closed() { 0 } else { bag.expected },
       cash => cash.open,
     )
-      and after.totals_bags(before, bag => bag.accepted else 0, cash => cash.accepted)
+    kept_open = tx.keeps_rule("a machine's open total is the sum of its open bags", open_adds_up)
+    proved require kept_open
+
+    closed_add_up = after.totals_bags(before, bag => bag.accepted else 0, cash => cash.accepted)
       and after.totals_bags(before, bag => bag.variance() else 0, cash => cash.variance)
-    kept_totals = tx.keeps_rule("a machine's totals are the sums of its bags", bags_add_up)
-    proved require kept_totals
+    kept_closed = tx.keeps_rule("a machine's closed totals are the sums of its bags", closed_add_up)
+    proved require kept_closed
 
     visits_are_next = stored_visits.all_changes(before.visits, ((id, seq), was, _) => {
       if was is not none { return true }
@@ -229,6 +232,25 @@ fn is_booked(visit: Visit, was: Machine, machine: Machine) -> Bool {
     and every at, slot in machine.slots {
       slot.meter == lines[at].refill.meter and slot.stock == lines[at].outcome.stock
     }
+}
+
+// Whether a stored visit has gained a correction.
+fn is_corrected(stored: Visit?, earlier: Visit?) -> Bool {
+  stored is some(visit) and earlier is some(was) and visit.corrections.size > was.corrections.size
+}
+
+// Whether one of this machine's visits has gained a correction since `before`.
+inline fn State.has_corrected(self, before: State, id: Str) -> Bool {
+  not @visits.all_changes(before.visits, ((machine, _), was, visit) => {
+    not (machine == id and is_corrected(visit, was))
+  })
+}
+
+// Whether a corrected visit, the next one and their machine have changed just as they should.
+inline fn State.follows_correction(self, before: State, id: Str, seq: Int) -> Bool {
+  @books(id, seq) is some(books)
+    and before.books(id, seq) is some(was)
+    and correction_rules.is_correction_of(books, was)
 }
 
 // Whether a bag has one more count, and the state that R9 gives it.

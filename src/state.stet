@@ -1,16 +1,17 @@
 // The stored data, and the changes that can be made to it. Each has to keep rules.stet.
-part rules, correction_rules
+part rules
 
 import server/saved_state { Tx }
 import server/store
 import ./bags { Bag, Count }
 import ./cash { Cash }
 import ./coins { Coins }
+import ./correction_rules
 import ./corrections { Amendment, Books }
 import ./machines { Machine, Products, Setup }
 import ./refusals { Refusal }
 import ./values { Amount, CashMeter, Id, ItemMeter, Note }
-import ./visits { Line, Submission, Visit }
+import ./visits { Submission, Visit }
 
 // Visits and bags are on disk, since at their caps they would take gigabytes of memory.
 pub type State {
@@ -203,6 +204,19 @@ pub fn State.add_visit(edit self, id: Str, sent: Submission, caps: Caps = Caps {
   visit
 }
 
+spec fn State.stored_books(self, id: Str, seq: Int) -> Books? {
+  machine = try @machines.row(id)
+  visit = try @visits.row((id, seq))
+  Books { machine, visit, next: @visits.row((id, seq + 1)) }
+}
+
+// Whether the machine has a closed bag from this visit or a later one.
+spec fn State.has_closed_bag_from(self, id: Str, seq: Int) -> Bool {
+  any seal: Text {
+    @bags.row(seal) is some(bag) and bag.machine == id and bag.seq >= seq and bag.is_closed()
+  }
+}
+
 fn State.books(self, id: Str, seq: Int) -> Books? {
   Books {
     machine: try @machines.get(id),
@@ -214,47 +228,93 @@ fn State.books(self, id: Str, seq: Int) -> Books? {
 // Corrects a visit, and all that was worked out from it. If this fails after an edit, the store
 // saves none of them.
 pub fn State.correct_visit(edit self, id: Str, sent: Amendment, caps: Caps = Caps {}) -> Visit {
+  // Repeating the current figures is always accepted, and changes nothing.
+  claim if (old self).stored_books(id, sent.seq) is some(was)
+      and corrections.has_figures(was.visit, sent, was.machine) {
+    succeeds and result == was.visit and identical(self, old self)
+  }
+
+  // Other figures are refused unless they're valid and there's room, and then only for a closed
+  // bag.
+  claim if (old self).stored_books(id, sent.seq) is some(was)
+      and not corrections.has_figures(was.visit, sent, was.machine) {
+    has_room = was.visit.corrections.size < caps.corrections_per_visit
+      and old @corrections_made < caps.corrections
+    if was.allow(sent) and has_room { succeeds or fails Refusal.bag_closed } else { fails }
+  }
+
+  claim if fails Refusal.bag_closed { (old self).has_closed_bag_from(id, sent.seq) }
+  claim if succeeds {
+    (old self).stored_books(id, sent.seq) is some(was)
+      and @visits.row((id, sent.seq)) == result
+      and (result == was.visit or corrections.records(result, sent, was.machine))
+      and @machines.differs_only_at(old @machines, id)
+  }
+
   seq = sent.seq
   was = @books(id, seq) else fail Refusal.not_found
+
+  // This step makes the proof quick and steady.
+  prove identical(@stored_books(id, seq), some(was))
   books = was.corrected_by(sent) else return was.visit
-  @machines.put(id, books.machine)
-  @visits.put((id, seq), books.visit)
-  if books.next is some(next) { @visits.put((id, seq + 1), next) }
+
+  // So does this one.
+  prove was.allow(sent) and not corrections.has_figures(was.visit, sent, was.machine)
 
   // Changes that go into one bag are added up first, since a closed bag allows those that cancel.
   own_cents = books.visit.metered - was.visit.metered
   next_cents = (books.next?.metered else 0) - (was.next?.metered else 0)
-  if was.visit.seal is none {
-    @move_cash(id, seq, own_cents + next_cents)
-  } else {
-    @move_cash(id, seq, own_cents)
-    @move_cash(id, seq + 1, next_cents)
-  }
+  is_sealed = was.visit.seal is not none
+  var cash = books.machine.cash
+  @move_cash(edit cash, id, seq, if is_sealed { own_cents } else { 0 })
+  @move_cash(edit cash, id, seq + 1, if is_sealed { next_cents } else { own_cents + next_cents })
 
   if was.visit.corrections.size >= caps.corrections_per_visit
       or @corrections_made >= caps.corrections {
     fail Refusal.limit
   }
 
+  proof correction_rules.leaves_bagging_free(books, was, cash)
+  @machines.put(id, Machine { ..books.machine, cash })
+  @visits.put((id, seq), books.visit)
+  if books.next is some(next) { @visits.put((id, seq + 1), next) }
   @corrections_made += 1
   books.visit
 }
 
-// Adds to the cash that was metered at a visit, in the bag that it went into or else in the
-// machine.
-fn State.move_cash(edit self, id: Str, seq: Int, cents: Int) {
-  if cents == 0 { return }
-  var machine = @machine(id)
-  if @bags.all_by(it => it.visit).under(id).from((id, seq)).limit(1).keys().first() is some(seal) {
-    var bag = @bag(seal)
-    bag.move_expected(cents)
-    @bags.put(seal, bag)
-    machine.cash.open += cents
-  } else {
-    machine.cash.unbagged += cents
+// Books more cash as metered at a visit, in the bag that it went into or else in the machine.
+fn State.move_cash(edit self, edit cash: Cash, id: Str, seq: Int, cents: Int) {
+  claim identical(self, State { ..old self, bags: @bags })
+  claim if fails {
+    fails Refusal.bag_closed and cents != 0 and (old self).has_closed_bag_from(id, seq)
   }
 
-  @machines.put(id, machine)
+  claim if succeeds {
+    (identical(@bags, old @bags)
+        and cash == Cash { ..old cash, unbagged: old cash.unbagged + cents })
+      or (cash == Cash { ..old cash, open: old cash.open + cents } and any seal: Text {
+        @bags.differs_only_at(old @bags, seal)
+          and (old @bags).row(seal) is some(was)
+          and @bags.row(seal) is some(bag)
+          and (was.machine == id and was.seq >= seq and not was.is_closed())
+          and (bag.machine == id and not bag.is_closed() and bag.expected == was.expected + cents)
+          and was.accepted is none
+          and bag.accepted is none
+      })
+  }
+
+  if cents == 0 { return }
+  seals = @bags.all_by(it => it.visit).under(id).from((id, seq)).limit(1).keys()
+  seal = seals.first() else {
+    cash.unbagged += cents
+    return
+  }
+
+  var bag = @bags.get(seal) else panic("the index has only stored bags")
+  if bag.machine != id or bag.seq < seq { panic("a bag is indexed by its own machine and visit") }
+  bag.move_expected(cents)
+  @bags.put(seal, bag)
+  cash.open += cents
 }
 
 pub fn State.count_bag(edit self, seal: Str, counter: Str, coins: Coins) -> Bag {

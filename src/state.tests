@@ -106,7 +106,7 @@ test "the rules refuse totals that balance but don't match the bags" {
   var written_off = before.machine("a")
   written_off.cash.close_bag(expected: 100, accepted: 0)
   broken = rule_broken_by(before, state => state.machines.put("a", written_off))
-  expect broken.contains("sums of its bags")
+  expect broken.contains("sum of its open bags")
 }
 
 // Returns the rule that's broken by storing machine a with this edit.
@@ -382,8 +382,9 @@ test "the rules refuse a correction that isn't counted, or cash that changes bag
   })
 
   moved = rule_broken_by(before, state => {
-    state.move_cash("a", 1, 30)
-    state.move_cash("a", 2, -30)
+    var cash = Cash {}
+    state.move_cash(edit cash, "a", 1, 30)
+    state.move_cash(edit cash, "a", 2, -30)
   })
 
   expect uncounted.contains("and counted") and moved.contains("a bag is only corrected")

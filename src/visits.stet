@@ -115,7 +115,7 @@ pub fn assess(machine: Machine, sent: Submission) -> Visit {
   }
 }
 
-spec fn unaccounted(machine: Machine) -> Int {
+pub spec fn unaccounted(machine: Machine) -> Int {
   totals = machine.products
   totals.opening
     + totals.added
