@@ -247,6 +247,7 @@ pub fn State.correct_visit(edit self, id: Str, sent: Amendment, caps: Caps = Cap
   claim if succeeds {
     (old self).stored_books(id, sent.seq) is some(was)
       and @visits.row((id, sent.seq)) == result
+      and corrections.has_figures(result, sent, was.machine)
       and (result == was.visit or corrections.records(result, sent, was.machine))
       and @machines.differs_only_at(old @machines, id)
   }
@@ -254,11 +255,11 @@ pub fn State.correct_visit(edit self, id: Str, sent: Amendment, caps: Caps = Cap
   seq = sent.seq
   was = @books(id, seq) else fail Refusal.not_found
 
-  // This step makes the proof quick and steady.
+  // Without this step, the claims above need a long search.
   prove identical(@stored_books(id, seq), some(was))
   books = was.corrected_by(sent) else return was.visit
 
-  // So does this one.
+  // This one shortens the search too.
   prove was.allow(sent) and not corrections.has_figures(was.visit, sent, was.machine)
 
   // Changes that go into one bag are added up first, since a closed bag allows those that cancel.
