@@ -1,20 +1,24 @@
 # Vending route cash reconciler
 
 An HTTP service that reconciles vending routes. Drivers record refills, meter readings and sealed
-cash bags, counters count the bags without knowing what to expect, and managers settle differences.
-SPEC.md has the routes and rules, and NOTES.md the choices made where it's silent.
+cash bags, counters count the bags without knowing what to expect, and managers settle differences
+and correct mistyped visits. SPEC.md has the routes and rules, and NOTES.md the choices made where
+it's silent.
 
 ## Running it
     stet build
     PORT=8080 DATA=data TOKENS=manager-meg:[REDACTED],driver-dan:[REDACTED] tmp/main
 
-It listens on 127.0.0.1. Create a machine, visit it, and read its report:
+It listens on 127.0.0.1. Create a machine, visit it, correct the visit, and read the report:
 
     curl 127.0.0.1:8080/machines --oauth2-bearer [REDACTED] --json '{"id":"m1",
       "driver":"driver-dan","tolerance":10,"cashMeter":0,
       "slots":[{"slot":"A1","capacity":20,"stock":10,"meter":0}]}'
     curl 127.0.0.1:8080/machines/m1/visits --oauth2-bearer [REDACTED] --json '{"seq":1,
       "cashMeter":600,"seal":"S1","slots":[{"slot":"A1","meter":4,"found":5,"removed":1,"added":12}]}'
+    curl 127.0.0.1:8080/machines/m1/visits/1/correct --oauth2-bearer [REDACTED] --json '{
+      "cashMeter":650,"slots":[{"slot":"A1","meter":4,"found":5,"removed":1,"added":12}],
+      "note":"Checked against the route card"}'
     curl 127.0.0.1:8080/machines/m1/report --oauth2-bearer [REDACTED]
 
 With all 500,000 visits stored, each of 100 slots, it took about 150 MB of memory and started in
@@ -23,6 +27,12 @@ under a second. Even an empty store sets aside about 100 MB of disk.
 ## Limits
 - A POST from another site that has a cookie and isn't labeled as JSON gets 401, even with a good
   token. Send `content-type: application/json` to avoid that.
+- Data saved before corrections existed has no record of resets. There, a reset is taken to have been
+  made just where some reading moved without a visit. So one that only repeated the readings is
+  missed, and correcting the visit before it moves those readings too.
+- The first start on such data indexes its bags, which took 3 s for 500,000. The earlier program
+  refuses the data once it holds a correction or a new reset, so take a backup first.
+- A correction can't change what a closed bag expects, so correct a visit before settling its bag.
 
 ## What's proved
 Of four functions, for every input:
@@ -41,20 +51,28 @@ Of every change that any route can save (src/rules.stet, which also checks these
   the sums over its bags.
 - No slot is filled past its capacity. A machine's tolerance, slot names, capacities and opening
   stock never change, and a reassignment changes nothing else in it.
-- A machine's `seq`, stock and other totals move only with a new visit, which is its next. They move
-  by just that visit's figures, as R2, R5 and R6 work them out, and its readings become the
-  machine's.
-- A visit's seal has no bag yet, and its bag is saved in the same change. Every new bag is such a
+- A machine's `seq`, stock and other totals move only with a new visit, which is its next, or with a
+  correction. A new visit moves them by just its figures, as R2, R5 and R6 work them out, and its
+  readings become the machine's. Readings that move otherwise are recorded as a reset.
+- A corrected visit keeps its driver and seal, is measured from where it was before, and adds the
+  replaced figures to its record. The next visit is measured from the new figures, or with none the
+  machine takes them. A reset in between keeps its readings. The product totals and the metered cash
+  move by just as much as those two visits (src/correction_rules.stet).
+- A new visit's seal has no bag yet, and its bag is saved in the same change. Every new bag is such a
   visit's, starts sealed, and expects all of the unbagged cash.
-- An open bag changes only by being settled, or by one count that's judged against its own machine's
-  tolerance.
-- No machine, visit or bag is deleted. A visit, a count and a closed bag never change.
+- An open bag changes only by being settled, by one count that's judged against its own machine's
+  tolerance, or with a correction to that machine, which leaves its state and counts alone.
+- No machine, visit or bag is deleted. A count, a closed bag and an entry in a visit's record never
+  change, and a visit changes only when it or the one before it is corrected.
 
 Of each kind of change (src/state.stet), so that refusing everything wouldn't pass:
 - A creation, reassignment, reset, new visit or settlement is accepted exactly when the spec allows
-  it, and stores the values that it's given. The routes use the spec's four caps.
-- A reassignment changes only that machine's driver, and a reset only its readings. A visit changes
-  no other machine, and a count or a settlement changes nothing in a machine but its cash totals.
+  it, and stores the values that it's given. The routes use the spec's six caps.
+- A correction that repeats the current figures is accepted and changes nothing. Any other is refused
+  unless it passes R2, R3, R5 and the caps. If it does, it's stored with its figures, manager and
+  note, or else gets `bag_closed`, and that only if a bag from that visit or a later one is closed.- A reassignment changes only that machine's driver, and a reset only its readings and the record of
+  it. A visit or a correction changes no other machine, and a count or a settlement changes nothing
+  in a machine but its cash totals.
 
 Of the routes' replies (src/bag_routes.stet, src/machine_routes.stet and src/visit_routes.stet):
 - **Counting is blind** (R12). In the reply to showing, listing or counting, a counter gets only a
@@ -63,8 +81,8 @@ Of the routes' replies (src/bag_routes.stet, src/machine_routes.stet and src/vis
   list with no filter skips no bag.
 - The routes that a driver may call reach a machine or its visits only for a manager or that
   machine's driver now. A caller's role is one that their name starts with.
-- Under a stored visit's `seq`, its machine's driver can send just the same fields again, which gets
-  200 and changes nothing.
+- Under a stored visit's `seq`, its machine's driver can send just the fields that were first sent,
+  which gets 200 and changes nothing.
 
 ### Where the proofs stop
 - They take the store's and the server's libraries at their word, and say nothing of a call that
@@ -75,18 +93,25 @@ Of the routes' replies (src/bag_routes.stet, src/machine_routes.stet and src/vis
   valid change, or leave a machine out of a list, and only a test would notice.
 - The store's rules are about changes. Rows that were saved before a rule was added aren't checked
   again.
+- A correction relies on the next visit, or the machine, starting from the stock that the visit left.
+  That's checked on every call, which panics if it's false.
 
 ## What's only tested
 - That each route reads its body rightly and passes those values on, that a driver's name is in
   TOKENS, and that a machine, a visit, a report and a count's coins are written out rightly.
   Generated calls are compared with a plain model (P5, src/model.tests).
+- Which bag a correction's cash moves in, or whether it's unbagged, and so just when it gets
+  `bag_closed`. Also that the books as a whole stay as if each visit had been sent as last corrected
+  (P8): the proofs cover one change at a time, and the model replays the machine's whole life.
+- That data from before corrections opens and can be corrected (test/old_data.py).
 - Which bags a `state` filter finds, and a list's order, size and `next`. src/blindness.tests plays
   scenes in two worlds that differ only in what's hidden, and compares all that counters are sent.
-- Crashes, power loss and disk faults during each of the six kinds of change (P6), and simultaneous
-  calls (P7), in src/faults.tests.
+- Crashes, power loss and disk faults during each of the seven kinds of change (P6 and P9), and
+  simultaneous calls (P7), in src/faults.tests.
 - Which roles may call each route, and the order of errors. Blind counting rests on this too, since a
   machine, its visits and its report show what a bag should hold.
 - Who is let in when a browser or a proxy adds a cookie, an origin or a host name (src/callers.tests).
 - That the store can really hold as much as the caps allow. test/all_visits.py stores 500,000 small
-  visits in the built program, and test/limits.py reaches the other three caps. slow/full.py stores
-  500,000 of the largest, which takes about five minutes, so the gate doesn't run it.
+  visits in the built program, and test/limits.py reaches four more caps. slow/full.py stores
+  500,000 of the largest, and slow/corrections.py 50,000 of the largest corrections. Those two take
+  minutes, so the gate doesn't run them.
