@@ -1,9 +1,10 @@
 # Notes
 
 ## Open questions about the spec
-- **Should a typo be correctable once its bag is closed?** The ticket's own example, a false loss of
-  59,400 after a true settlement, can't be mended: closed bags never change, so it gets `bag_closed`.
-  A manager has to correct the visit before settling its bag.
+- **Should a counter be able to list all of a machine's bags?** The ticket gives `machine` to every
+  caller of `GET /bags`, but that would tell a counter which machine a sealed bag came from, against
+  rule 3 and R12. So with `machine`, a counter gets only the closed bags that they counted, whose
+  machine they already see. A manager gets them all.
 
 ## Rules that must always hold
 1. No item goes unaccounted for. What a machine started with and was given, less what was taken
@@ -24,6 +25,9 @@
 8. A machine keeps the tolerance and slots that it was created with, and its bags are counted
    against that tolerance. A reassignment changes only its driver, and a reset only its readings.
    Nothing but a reset, a visit to that machine or a correction of its last one moves its readings.
+9. A machine's list of bags never has another machine's bag, and paging through it never gives a bag
+   twice.
+10. Listing changes nothing.
 
 ## Other rules
 - A POST with a good token is `unauthorized` if it has any cookie, isn't labeled as JSON, and comes
@@ -39,6 +43,8 @@
 - A visit's number in a path is written plainly, so `/visits/01` is `not_found`.
 - A query's `after` has to have an id's form. One that's empty or sent twice is `bad_field`, as is
   such a `state`.
+- A typo in a visit's cash can't be mended once its bag is closed, even if it left a false loss. That
+  gets `bag_closed`, so a manager corrects first and settles afterwards.
 - A body over the limit is `too_large` even in a GET. HEAD is answered wherever GET is.
 - The server answers under any host name.
 - A failure that the spec doesn't list keeps its usual status. Its word is `storage_full` for 507,
