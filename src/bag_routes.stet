@@ -60,7 +60,7 @@ fn show(caller: Allowed<ManagersAndCounters>, request: Request, seal: Str) -> Ba
   })
 }
 
-data Wanted { after: Id?, state: BagState? }
+data Wanted { after: Id?, state: BagState?, machine: Id? }
 Wanted is http.Query { null_is_none = false }
 
 fn list(caller: Allowed<ManagersAndCounters>, request: Request, wanted: Wanted) -> Page<BagView> {
@@ -79,7 +79,7 @@ fn list(caller: Allowed<ManagersAndCounters>, request: Request, wanted: Wanted) 
     }
 
     // Without a filter, no bag is skipped, whatever it holds.
-    claim if succeeds and wanted.state is none {
+    claim if succeeds and wanted.state is none and wanted.machine is none {
       every seal: Text {
         if state.bags.row(seal) is some(bag) and after < seal <= (result.next else seal) {
           any item in result.items { is_seen_by(item, caller, bag) }
@@ -87,7 +87,11 @@ fn list(caller: Allowed<ManagersAndCounters>, request: Request, wanted: Wanted) 
       }
     }
 
-    rows = if wanted.state is some(only) {
+    rows = if wanted.machine is some(id) {
+      states = BagState.all.filter(it => wanted.state is none or wanted.state == it)
+      counter: Str? = if caller.role == :manager { none } else { caller.by.id }
+      state.bags_of(id, states, counter, after, lists.rows_to_read)
+    } else if wanted.state is some(only) {
       matching = state.bags.all_with_key(it => it.state, only.name)
       matching.after(after).limit(lists.rows_to_read).to_list()
     } else {

@@ -133,3 +133,132 @@ test "a note has 1 to 500 code points, and an amount is up to 100,000,000" {
     expect settled.status() == 200 and settled.text_at("note").char_count() == 500
   })
 }
+
+fn seals_in(page: Reply) -> List<Text> {
+  List.filled_by(page.int_at("items.size"), at => page.text_at("items.{at}.seal"))
+}
+
+// The seals in a list that has just one page, as in "A9 S1".
+fn listed(client: TestClient, query: Str) -> Text {
+  page = client.get("/bags?{query}")
+  expect page.status() == 200 and page.json_at("next") == "null"
+  seals_in(page).join(" ")
+}
+
+// m1 has S1, which Cat and Col counted and is balanced, and S2 and A9, which are sealed. m10 has
+// S15, and m2 has no bags.
+fn with_fleet(scene: fn()) {
+  with_server(() => {
+    for id in ["m1", "m10", "m2"] { _ = meg().post("/machines", m1.replace("m1", id)) }
+    _ = visit("m1", 1, 500, "S1")
+    _ = count_as(cat(), `{"25":22}`)
+    _ = count_as(col(), `{"1":595}`)
+    _ = visit("m1", 2, 1100, "S2")
+    _ = visit("m1", 3, 1500, none)
+    _ = visit("m10", 1, 200, "S15")
+    _ = visit("m1", 4, 1750, "A9")
+    scene()
+  })
+}
+
+test "a manager lists one machine's bags, with or without a state and a seal to start after" {
+  with_fleet(() => {
+    page = meg().get("/bags?machine=m1")
+    bags = ["A9", "S1", "S2"].map(seal => meg().get("/bags/{seal}").body)
+    expect whole(page) == `200 {"items":[` + bags.join(",") + `],"next":null}`
+    expect [0, 1, 2].map(at => page.int_at("items.{at}.expected")) == [650, 600, 600]
+
+    expect listed(meg(), "state=sealed&machine=m1") == "A9 S2"
+    expect listed(meg(), "after=A9&machine=m1&state=sealed") == "S2"
+    expect listed(meg(), "machine=m1&state=disputed") == ""
+    expect listed(meg(), "machine=m1&after=B") == "S1 S2"
+    expect listed(meg(), "machine=m1&after=S2") == ""
+    expect listed(meg(), "machine=m10&after=S1") == "S15"
+    for id in ["M1", "m", "m100", "m2", "m".repeat(32)] {
+      expect whole(meg().get("/bags?machine={id}")) == `200 {"items":[],"next":null}`
+    }
+  })
+}
+
+test "a machine filter has an id's form and is sent once, and the list of machines ignores it" {
+  with_fleet(() => {
+    machines = whole(meg().get("/machines"))
+    expect whole(meg().get("/machines?machine=m1")) == machines
+    for id in [
+      "",
+      "m_1",
+      "m1%00",
+      "m1+",
+      "%C3%A9",
+      "%FF",
+      "m".repeat(33),
+      "m1&machine=m1",
+      "&machine=m1",
+    ] {
+      expect outcome(meg().get("/bags?machine={id}")) == "400 bad_field"
+      expect outcome(cat().get("/bags?machine={id}")) == "400 bad_field"
+      expect outcome(dan().get("/bags?machine={id}")) == "403 forbidden"
+      expect whole(meg().get("/machines?machine={id}")) == machines
+    }
+
+    expect outcome(meg().get("/bags?machine")) == "400 bad_field"
+    expect outcome(dan().get("/bags?machine=m1")) == "403 forbidden"
+  })
+}
+
+test "a counter finds a bag by its machine only once it's closed and they have counted it" {
+  with_fleet(() => {
+    _ = cat().post("/bags/S2/counts", `{"coins":{}}`)
+    _ = cat().post("/bags/S15/counts", `{"coins":{"100":3}}`)
+    _ = meg().post("/bags/A9/settle", `{"amount":0,"note":"lost"}`)
+    expect listed(cat(), "machine=m1") == "S1"
+    expect listed(cat(), "machine=m1&state=recount") == ""
+    expect listed(cat(), "machine=m10") == "S15"
+
+    _ = meg().post("/bags/S2/settle", `{"amount":0,"note":"empty"}`)
+    expect whole(cat().get("/bags?machine=m1")) == whole(meg().get("/bags?machine=m1&after=A9"))
+    expect listed(cat(), "machine=m1&state=settled") == "S2"
+    expect listed(cat(), "machine=m1&after=S1") == "S2"
+    expect listed(col(), "machine=m1") == "S1"
+    expect listed(caller("counter-cy"), "machine=m1") == ""
+  })
+}
+
+fn numbered(first: Int, last: Int) -> List<Text> {
+  List.filled_by(last - first + 1, at => "S{(first + at).zero_pad(3)}")
+}
+
+test "a machine's pages are full, and end with the last bag that passes" {
+  set_time_limit(120s)
+  with_server(() => {
+    for id in ["m1", "m10"] { _ = meg().post("/machines", m1.replace("m1", id)) }
+
+    // Each of m1's balanced bags is followed by a sealed one, and by a balanced one of m10's.
+    for at, seal in numbered(0, 100).reversed() {
+      _ = visit("m1", 2 * at + 1, 99_999_900, seal)
+      _ = visit("m1", 2 * at + 2, 99_999_900, "{seal}a")
+      _ = visit("m10", at + 1, 99_999_900, "{seal}b")
+      for suffix in ["", "b"] {
+        _ = cat().post("/bags/{seal}{suffix}/counts", `{"coins":{}}`)
+      }
+    }
+
+    for (client, query) in [(meg(), "machine=m1&state=balanced"), (cat(), "machine=m1")] {
+      first = client.get("/bags?{query}")
+      expect seals_in(first) == numbered(0, 99) and first.text_at("next") == "S099"
+      expect listed(client, "{query}&after=S099") == "S100"
+      expect listed(client, "{query}&after=S000") == numbered(1, 100).join(" ")
+    }
+
+    mixed = meg().get("/bags?machine=m1")
+    expect seals_in(mixed).join(" ") == numbered(0, 49).map(seal => "{seal} {seal}a").join(" ")
+    expect mixed.text_at("next") == "S049a"
+
+    // A bag that changes state between two pages is neither repeated nor skipped.
+    for seal in ["S049a", "S050a"] { _ = col().post("/bags/{seal}/counts", `{"coins":{"200":1}}`) }
+    second = meg().get("/bags?machine=m1&after=S049a")
+    expect seals_in(second).join(" ") == numbered(50, 99).map(seal => "{seal} {seal}a").join(" ")
+    expect second.text_at("items.1.state") == "recount" and second.text_at("next") == "S099a"
+    expect listed(meg(), "machine=m1&after=S099a") == "S100 S100a"
+  })
+}
