@@ -8,7 +8,8 @@ with scenarios
 
 const filters: List<Text> = [
   "/bags?state=sealed", "/bags?state=recount", "/bags?state=disputed", "/bags?state=balanced",
-  "/bags?state=settled", "/bags?state=recount&after=S1",
+  "/bags?state=settled", "/bags?state=recount&after=S1", "/bags?machine=m1", "/bags?machine=m3",
+  "/bags?machine=m1&state=recount", "/bags?machine=m3&after=S0",
 ]
 
 fn count(counter: TestClient, seal: Str, coins: Str) -> Reply {
@@ -78,6 +79,23 @@ test "a counter can't tell how a bag that they didn't count was settled" {
       () => meg().post("/bags/S1/settle", `{"amount":0,"note":"stolen"}`),
     )
 
+    try_managers_writes(col())
+    worlds.also_get(filters)
+  })
+}
+
+test "a counter can't tell the machine of a closed bag that they didn't count" {
+  set_time_limit(120s)
+  two_worlds.run(with_server, worlds => {
+    for id in ["m1", "m3"] { _ = meg().post("/machines", m1.replace("m1", id)) }
+    _ = worlds.secretly_either(
+      owner: cat(),
+      outsiders: [col()],
+      () => visit("m1", 1, 500, "S1"),
+      () => visit("m3", 1, 500, "S1"),
+    )
+
+    expect count(cat(), "S1", `{"200":3}`).text_at("state") == "balanced"
     try_managers_writes(col())
     worlds.also_get(filters)
   })

@@ -34,6 +34,7 @@ test "whatever fails, a visit is stored with its bag or not at all, and a retry 
     if reply.end is :status(201) { expect is_stored }
     expect meg().get("/bags/S1").status() == if is_stored { 200 } else { 404 }
     expect meg().get("/machines/m1").int_at("seq") == if is_stored { 1 } else { 0 }
+    expect meg().get("/bags?machine=m1").int_at("items.size") == if is_stored { 1 } else { 0 }
 
     expect submit().status() == if is_stored { 200 } else { 201 }
     power_loss()
@@ -53,6 +54,7 @@ test "whatever fails, a bag and its machine's report close together" {
     is_closed = cat().get("/bags/S1").text_at("state") == "balanced"
     if reply.end is :status(201) { expect is_closed }
     expect cat().get("/bags?state=balanced").int_at("items.size") == if is_closed { 1 } else { 0 }
+    expect cat().get("/bags?machine=m1").int_at("items.size") == if is_closed { 1 } else { 0 }
     expect (cash_of("m1", "open"), cash_of("m1", "accepted"))
       == if is_closed { (0, 600) } else { (600, 0) }
   })
@@ -207,6 +209,21 @@ test "of two counters and a manager at once, only one closes the bag" {
 
     expect outcomes[0] is "200" | "201" and outcomes[1..] == ["409 wrong_state", "409 wrong_state"]
     expect cash_of("m1", "open") == 0 and cash_of("m1", "accepted") == 600
+  })
+}
+
+test "a bag that's counted while its machine's bags are listed is in the list once" {
+  with_server(() => {
+    _ = meg().post("/machines", m1)
+    _ = submit()
+    outcomes = outcomes_together(2, i => {
+      if i == 0 { return count_600("counter-cat") }
+      page = meg().get("/bags?machine=m1")
+      expect page.int_at("items.size") == 1
+      page
+    })
+
+    expect outcomes == ["200", "201"]
   })
 }
 

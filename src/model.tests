@@ -446,11 +446,12 @@ fn Bag.close(edit self, state: Str, accepted: Int) {
   @variance = accepted - @expected
 }
 
-fn Bag.seen_by(self, name: Str) -> Text {
-  if name == "manager-meg" or (@accepted is not none and @counts.any(it => it.counter == name)) {
-    return json.encode(self)
-  }
+fn Bag.is_shown_to(self, name: Str) -> Bool {
+  name == "manager-meg" or (@accepted is not none and @counts.any(it => it.counter == name))
+}
 
+fn Bag.seen_by(self, name: Str) -> Text {
+  if @is_shown_to(name) { return json.encode(self) }
   json.object().put("seal", @seal).put("state", @state).finish().trim_suffix("}")
     + `,"machine":null,"seq":null,"expected":null,"counts":null,`
     + `"accepted":null,"variance":null,"note":null}`
@@ -552,13 +553,25 @@ fn Model.check_visits_seen_by(self, name: Str) {
   }
 }
 
-fn Model.check_bags_seen_by(self, name: Str) {
-  bags = @bags.values().sorted_by(bag => bag.seal[..])
-  expect whole(caller(name).get("/bags")) == page_of(bags.map(bag => bag.seen_by(name)))
+// Checks a list whose path ends in ? or &, by itself and with each state.
+fn check_list(name: Str, path: Str, bags: [Bag]) {
+  expect whole(caller(name).get(path)) == page_of(bags.map(bag => bag.seen_by(name)))
   for state in ["sealed", "recount", "disputed", "balanced", "settled"] {
     matching = bags.filter(bag => bag.state == state).map(bag => bag.seen_by(name))
-    expect whole(caller(name).get("/bags?state={state}")) == page_of(matching)
+    expect whole(caller(name).get("{path}state={state}")) == page_of(matching)
   }
+}
+
+fn Model.check_bags_seen_by(self, name: Str) {
+  bags = @bags.values().sorted_by(bag => bag.seal[..])
+  for target in Target.all {
+    own = bags.filter(bag => bag.machine == target.name and bag.is_shown_to(name))
+    check_list(name, "/bags?machine={target}&", own)
+    later = own.filter(bag => bag.seal > "s1").map(bag => bag.seen_by(name))
+    expect whole(caller(name).get("/bags?after=s1&machine={target}")) == page_of(later)
+  }
+
+  check_list(name, "/bags?", bags)
 }
 
 fn play(actions: [Action]) {
