@@ -5,6 +5,7 @@ import hashlib
 import multiprocessing
 import os
 import sys
+import time
 
 sys.path.insert(0, os.path.join(os.path.dirname(os.path.abspath(__file__)), "..", "test", "support"))
 from server import DRIVERS, Client, machine, start, timed, visit
@@ -37,6 +38,19 @@ def dispute_and_settle(bag):
     Client("manager").post(f"/bags/{bag}/settle", {"amount": 0, "note": "\U0001fa99" * 500}, 200)
 
 
+def list_one_machine():
+    """Each list is a few pages at most, and all of them together take under a second."""
+    started = time.monotonic()
+    for name, query, seals in [
+        ("manager", "", sorted(seal(7, seq) for seq in range(1, VISITS_EACH + 1))),
+        ("manager", "state=settled&", [seal(7, 9)]),
+        ("counter-0", "", [seal(7, 9)]),
+        ("counter-0", "state=sealed&", []),
+    ]:
+        assert [bag["seal"] for bag in Client(name).listed(f"/bags?machine=m7&{query}")] == seals
+    assert time.monotonic() - started < 1
+
+
 def use():
     manager, driver = Client("manager"), Client(DRIVERS[0])
     refused = timed("a visit too many", lambda: driver.post("/machines/m0/visits", visit(251, None), 409))
@@ -44,6 +58,7 @@ def use():
     timed("a retry", lambda: driver.post("/machines/m7/visits", visit(9, seal(7, 9)), 200))
     timed("two counts and a settlement", lambda: dispute_and_settle(seal(7, 9)))
     assert timed("a rare state", lambda: manager.count_listed("/bags?state=settled&")) == 1
+    timed("one machine's bags", list_one_machine)
     assert timed("every bag", lambda: manager.count_listed("/bags?")) == MACHINES * VISITS_EACH
     cash = timed("a report", lambda: manager.get("/machines/m7/report"))["cash"]
     assert (cash["open"], cash["variance"]) == (249 * 49_999_999, -49_999_999)

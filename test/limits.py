@@ -32,6 +32,8 @@ def check_stored():
     assert manager.count_listed("/machines?") == 2000
     assert driver.count_listed("/machines?") == 500
     assert manager.count_listed("/bags?state=sealed&") == 10_000
+    assert list(manager.listed("/bags?machine=m0&")) == list(manager.listed("/bags?"))
+    assert manager.count_listed("/bags?machine=m1&") == 0
     driver.post("/machines/m0/visits", visit(1, "S1"), 200)
 
     report = manager.get("/machines/m0/report")
@@ -48,6 +50,7 @@ def check_blindness():
         assert list(counter.listed(path)) == [{"seal": s, "state": "sealed", **hidden} for s in seals]
     counted = counter.post("/bags/S10000/counts", {"coins": {}}, 201)
     assert counted == counter.get("/bags/S10000") == {"seal": "S10000", "state": "recount", **hidden}
+    assert counter.get("/bags?machine=m0") == {"items": [], "next": None}
 
 
 def fill_corrections():

@@ -1,5 +1,5 @@
 #!/usr/bin/env python3
-"""Opens data that was saved before corrections existed, and corrects its visits.
+"""Opens data that was saved before corrections existed, lists its bags and corrects its visits.
 
 support/old_data.tar.gz is the folder that commit 37af6dd's program wrote for `write_history`, without
 the files that only set disk space aside."""
@@ -38,6 +38,12 @@ def write_history():
             driver.post(f"/machines/{id}/visits", {"seq": 3, "seal": id, **figures(900, 6)}, 201)
 
 
+def check_lists():
+    for id, (_, has_bag) in HISTORY.items():
+        seals = [bag["seal"] for bag in Client("manager").listed(f"/bags?machine={id}&")]
+        assert seals == ([id] if has_bag else []), id
+
+
 def correct_first_visits(sent):
     for id in HISTORY:
         Client("manager").post(f"/machines/{id}/visits/1/correct", {**sent, "note": "typo"}, 200)
@@ -67,6 +73,8 @@ if __name__ == "__main__":
         saved.extractall()
     server = start()
     try:
+        check_lists()
+
         # Each of these leaves one machine's first visit with just the readings of its reset.
         correct_first_visits(figures(500, 4))
         correct_first_visits(figures(600, 3))
@@ -75,5 +83,6 @@ if __name__ == "__main__":
         server = start()
         correct_first_visits(figures(450, 2, added=2))
         check_corrected()
+        check_lists()
     finally:
         server.kill()
