@@ -87,6 +87,12 @@ fn list(caller: Allowed<ManagersAndCounters>, request: Request, wanted: Wanted) 
       }
     }
 
+    // Each item of a machine's list names that machine. So none is another machine's (P10), and
+    // none is a bag whose machine is hidden from the caller (R12).
+    claim if succeeds and wanted.machine is some(id) {
+      every item in result.items { item.machine == id }
+    }
+
     rows = if wanted.machine is some(id) {
       states = BagState.all.filter(it => wanted.state is none or wanted.state == it)
       counter: Str? = if caller.role == :manager { none } else { caller.by.id }

@@ -3,6 +3,7 @@ part rules
 
 import server/saved_state { Tx }
 import server/store
+import ./bag_views
 import ./bags { Bag, BagState, Count }
 import ./cash { Cash }
 import ./coins { Coins }
@@ -64,6 +65,13 @@ pub fn State.bags_of(
   after: Str,
   limit: Size,
 ) -> List<(Text, Bag)> {
+  claim every (seal, bag) in result {
+    @bags.row(seal) is some(stored)
+      and identical(bag, stored)
+      and bag.machine == id
+      and if counter is some(name) { bag_views.is_revealed_to(bag, name) }
+  }
+
   var seals = List<Text>()
   for state in states {
     matching = if counter is some(name) {
