@@ -9,7 +9,8 @@ it's silent.
     stet build
     PORT=8080 DATA=data TOKENS=manager-meg:[REDACTED],driver-dan:[REDACTED] tmp/main
 
-It listens on 127.0.0.1. Create a machine, visit it, correct the visit, and read the report:
+It listens on 127.0.0.1. Create a machine, visit it, correct the visit, and read its report and
+its bags:
 
     curl 127.0.0.1:8080/machines --oauth2-bearer [REDACTED] --json '{"id":"m1",
       "driver":"driver-dan","tolerance":10,"cashMeter":0,
@@ -20,9 +21,11 @@ It listens on 127.0.0.1. Create a machine, visit it, correct the visit, and read
       "cashMeter":650,"slots":[{"slot":"A1","meter":4,"found":5,"removed":1,"added":12}],
       "note":"Checked against the route card"}'
     curl 127.0.0.1:8080/machines/m1/report --oauth2-bearer [REDACTED]
+    curl '127.0.0.1:8080/bags?machine=m1' --oauth2-bearer [REDACTED]
 
 With all 500,000 visits stored, each of 100 slots, it took about 150 MB of memory and started in
-under a second. Even an empty store sets aside about 100 MB of disk.
+under a second. Even an empty store sets aside about 100 MB of disk. With 500,000 bags stored, a page
+of one machine's 10,000 took under 10 ms.
 
 ## Limits
 - A POST from another site that has a cookie and isn't labeled as JSON gets 401, even with a good
@@ -30,8 +33,12 @@ under a second. Even an empty store sets aside about 100 MB of disk.
 - Data saved before corrections existed has no record of resets. There, a reset is taken to have been
   made just where some reading moved without a visit. So one that only repeated the readings is
   missed, and correcting the visit before it moves those readings too.
-- The first start on such data indexes its bags, which took 3 s for 500,000. The earlier program
-  refuses the data once it holds a correction or a new reset, so take a backup first.
+- The program from before corrections refuses the data once it holds a correction or a new reset, so
+  take a backup first.
+- The first start on data from before the `machine` filter indexes its bags, which took 5 s for
+  500,000.
+- A counter who lists bags by `machine` gets only the closed ones that they counted, since any other
+  bag's machine is hidden from them.
 - A correction can't change what a closed bag expects, so correct a visit before settling its bag.
 
 ## What's proved
@@ -70,7 +77,8 @@ Of each kind of change (src/state.stet), so that refusing everything wouldn't pa
   it, and stores the values that it's given. The routes use the spec's six caps.
 - A correction that repeats the current figures is accepted and changes nothing. Any other is refused
   unless it passes R2, R3, R5 and the caps. If it does, it's stored with its figures, manager and
-  note, or else gets `bag_closed`, and that only if a bag from that visit or a later one is closed.- A reassignment changes only that machine's driver, and a reset only its readings and the record of
+  note, or else gets `bag_closed`, and that only if a bag from that visit or a later one is closed.
+- A reassignment changes only that machine's driver, and a reset only its readings and the record of
   it. A visit or a correction changes no other machine, and a count or a settlement changes nothing
   in a machine but its cash totals.
 
@@ -79,6 +87,7 @@ Of the routes' replies (src/bag_routes.stet, src/machine_routes.stet and src/vis
   bag's seal and state, unless it's closed and they counted it. Whether a count is refused, and with
   which word, depends only on whether the bag exists, its state and whether they have counted it. A
   list with no filter skips no bag.
+- Showing or listing bags changes nothing that's stored.
 - The routes that a driver may call reach a machine or its visits only for a manager or that
   machine's driver now. A caller's role is one that their name starts with.
 - Under a stored visit's `seq`, its machine's driver can send just the fields that were first sent,
@@ -95,6 +104,8 @@ Of the routes' replies (src/bag_routes.stet, src/machine_routes.stet and src/vis
   again.
 - A correction relies on the next visit, or the machine, starting from the stock that the visit left.
   That's checked on every call, which panics if it's false.
+- A machine's list has only that machine's bags, and for a counter only closed ones that they counted.
+  A proof can't see into an index on disk, so that too is checked on every call.
 
 ## What's only tested
 - That each route reads its body rightly and passes those values on, that a driver's name is in
@@ -103,9 +114,11 @@ Of the routes' replies (src/bag_routes.stet, src/machine_routes.stet and src/vis
 - Which bag a correction's cash moves in, or whether it's unbagged, and so just when it gets
   `bag_closed`. Also that the books as a whole stay as if each visit had been sent as last corrected
   (P8): the proofs cover one change at a time, and the model replays the machine's whole life.
-- That data from before corrections opens and can be corrected (test/old_data.py).
-- Which bags a `state` filter finds, and a list's order, size and `next`. src/blindness.tests plays
-  scenes in two worlds that differ only in what's hidden, and compares all that counters are sent.
+- That data from before corrections opens, and can be corrected and listed by machine
+  (test/old_data.py).
+- Which bags a `state` filter finds, that a `machine` filter misses none, and a list's order, size and
+  `next`, and so that paging gives no bag twice. src/blindness.tests plays scenes in two worlds that
+  differ only in what's hidden, and compares all that counters are sent.
 - Crashes, power loss and disk faults during each of the seven kinds of change (P6 and P9), and
   simultaneous calls (P7), in src/faults.tests.
 - Which roles may call each route, and the order of errors. Blind counting rests on this too, since a
