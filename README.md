@@ -42,6 +42,8 @@ of one machine's 10,000 took under 10 ms.
 - A correction can't change what a closed bag expects, so correct a visit before settling its bag.
 
 ## What's proved
+Numbers such as P1 and R12 are those of SPEC.md's promises and rules.
+
 Of four functions, for every input:
 - **A slot** (P1, src/slots.stet) is accepted exactly when its meter advanced by under 500,000, no
   more were removed than found, and both what was found and what's left fit. Its items then add up.
@@ -54,17 +56,19 @@ Of four functions, for every input:
   counted it, and otherwise only the seal and the state.
 
 Of every change that any route can save (src/rules.stet, which also checks these at run time):
-- Each machine's totals keep both equations of P5, and its open, accepted and variance totals are
-  the sums over its bags.
+- A machine's totals account for every item and every cent (P5). Its open, accepted and variance
+  totals are the sums over its bags.
 - No slot is filled past its capacity. A machine's tolerance, slot names, capacities and opening
   stock never change, and a reassignment changes nothing else in it.
-- A machine's `seq`, stock and other totals move only with a new visit, which is its next, or with a
-  correction. A new visit moves them by just its figures, as R2, R5 and R6 work them out, and its
-  readings become the machine's. Readings that move otherwise are recorded as a reset.
-- A corrected visit keeps its driver and seal, is measured from where it was before, and adds the
-  replaced figures to its record. The next visit is measured from the new figures, or with none the
+- Only a new visit or a correction changes a machine's stock, its product totals, or its metered or
+  unbagged cash. Any other change to its readings is recorded as a reset.
+- A new visit takes the machine's next `seq`. It changes the stock and totals by just its own figures
+  (R2, R5 and R6), and its readings become the machine's.
+- A corrected visit keeps its driver, its seal and the readings and stock that it started from. The
+  replaced figures are added to its record (src/correction_rules.stet).
+- After a correction, the next visit is measured from the new figures. If there's no next visit, the
   machine takes them. A reset in between keeps its readings. The product totals and the metered cash
-  move by just as much as those two visits (src/correction_rules.stet).
+  change by just as much as those visits did.
 - A new visit's seal has no bag yet, and its bag is saved in the same change. Every new bag is such a
   visit's, starts sealed, and expects all of the unbagged cash.
 - An open bag changes only by being settled, by one count that's judged against its own machine's
@@ -75,37 +79,45 @@ Of every change that any route can save (src/rules.stet, which also checks these
 Of each kind of change (src/state.stet), so that refusing everything wouldn't pass:
 - A creation, reassignment, reset, new visit or settlement is accepted exactly when the spec allows
   it, and stores the values that it's given. The routes use the spec's six caps.
-- A correction that repeats the current figures is accepted and changes nothing. Any other is refused
-  unless it passes R2, R3, R5 and the caps. If it does, it's stored with its figures, manager and
-  note, or else gets `bag_closed`, and that only if a bag from that visit or a later one is closed.
+- A correction that repeats the current figures is accepted and changes nothing. Any other has to pass
+  the caps and the rules on meters, slots and stock (R2, R3 and R5). One that passes is stored with
+  its figures, manager and note, unless it gets `bag_closed`.
 - A reassignment changes only that machine's driver, and a reset only its readings and the record of
   it. A visit or a correction changes no other machine, and a count or a settlement changes nothing
   in a machine but its cash totals.
 
 Of the routes' replies (src/bag_routes.stet, src/machine_routes.stet and src/visit_routes.stet):
-- **Counting is blind** (R12). In the reply to showing, listing or counting, a counter gets only a
-  bag's seal and state, unless it's closed and they counted it. Whether a count is refused, and with
-  which word, depends only on whether the bag exists, its state and whether they have counted it. A
-  list with no filter skips no bag.
-- Showing or listing bags changes nothing that's stored.
-- The routes that a driver may call reach a machine or its visits only for a manager or that
-  machine's driver now. A caller's role is one that their name starts with.
-- Under a stored visit's `seq`, its machine's driver can send just the fields that were first sent,
-  which gets 200 and changes nothing.
+- **A counter is shown only a bag's seal and state** (R12), unless it's closed and they counted it.
+  That holds when they look at a bag, list bags or count one.
+- A refused count gives nothing away. The refusal depends only on whether the bag exists, its state
+  and whether that counter has counted it.
+- A list of bags with no filter skips none. Showing or listing bags changes nothing that's stored.
+- On the routes that are open to drivers, a call about a machine succeeds only for a manager or its
+  current driver. A driver's list names only their own machines. A caller's role is one that their
+  name starts with.
+- If a machine's driver sends a stored visit again, just as it was first sent, they get 200 and
+  nothing changes. Anything else with that `seq` is refused.
 
 ### Where the proofs stop
 - They take the store's and the server's libraries at their word, and say nothing of a call that
   panics, or of how long a reply takes.
 - The claims on replies start once the body has been read, and end before the JSON is written. They
   cover today's routes, so a new route that reads bags needs claims of its own.
-- For machines and visits, the claims on replies say who is kept out. A route could still refuse a
-  valid change, or leave a machine out of a list, and only a test would notice.
+- For machines and visits, the claims on replies say who is kept out, but not what the others get. A
+  route could show a driver another machine's visit, refuse a valid change or leave a machine out of
+  a list, and only a test would notice.
+- Blind counting is proved of each bag that's shown. That a list gives nothing away by its order, its
+  `next` or the bags that a filter picks is only tested.
 - The store's rules are about changes. Rows that were saved before a rule was added aren't checked
   again.
-- A correction relies on the next visit, or the machine, starting from the stock that the visit left.
-  That's checked on every call, which panics if it's false.
+
+### What's checked on every call
+The proofs rely on these checks. If one fails, the call panics and nothing is saved.
+- Before a correction, the next visit starts from the stock that the corrected one left. If there's no
+  next visit, the machine holds that stock.
+- A correction touches only its own machine's bags, from that visit on. So it gets `bag_closed` only
+  if one of those is closed.
 - A machine's list has only that machine's bags, and for a counter only closed ones that they counted.
-  A proof can't see into an index on disk, so that too is checked on every call.
 
 ## What's only tested
 - That each route reads its body rightly and passes those values on, that a driver's name is in
@@ -116,9 +128,10 @@ Of the routes' replies (src/bag_routes.stet, src/machine_routes.stet and src/vis
   (P8): the proofs cover one change at a time, and the model replays the machine's whole life.
 - That data from before corrections opens, and can be corrected and listed by machine
   (test/old_data.py).
-- Which bags a `state` filter finds, that a `machine` filter misses none, and a list's order, size and
-  `next`, and so that paging gives no bag twice. src/blindness.tests plays scenes in two worlds that
-  differ only in what's hidden, and compares all that counters are sent.
+- That a filter finds all the right bags, that a list's order, size and `next` are right, and that
+  paging gives no bag twice.
+- That a counter learns nothing hidden from any reply as a whole. src/blindness.tests makes the same
+  calls on two sets of data that differ only in what's hidden, and compares what counters are sent.
 - Crashes, power loss and disk faults during each of the seven kinds of change (P6 and P9), and
   simultaneous calls (P7), in src/faults.tests.
 - Which roles may call each route, and the order of errors. Blind counting rests on this too, since a
