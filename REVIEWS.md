@@ -1,5 +1,31 @@
 # Reviews
 
+## 2027-01-07, second review, of commit 6d6c578
+**No bug found.** This looked where the review below didn't, on the built program:
+- 28,750 random calls against a model, in 25 histories that began on the first program (a3ff6fd) and
+  moved back and forth among three later ones, with kills and changes to TOKENS. The program
+  from before corrections refused newer data, and left it unharmed.
+- Failing writes and syncs, as from a full or broken disk. Calls got 503 or 507, the server recovered
+  by itself, and no change was lost or half stored. With a slow disk, no answer showed a visit before
+  it was saved.
+- 500,000 bags, each counted twice by 16 callers, with STET_MEMORY=128M. One machine's list stayed
+  exact meanwhile, and no count or page took over 80 ms.
+- 24 kills while 160,000 visits of 100 slots were being stored.
+- Races for one seal, for a driver's 500th machine and for a visit's tenth correction. A reassignment
+  while the old driver's body was still arriving. A bag that expects 499,999,990,000 cents.
+- Chunked, pipelined and cut-off requests, a request inside another's body, JSON 30,000 deep, and odd
+  text in notes. 6,000 wrong tokens, 3,000 idle connections, and a log that's full or never read.
+- The store's rewrite of its files every eight hours, in a scratch copy that did it every few seconds.
+
+### For the owner to decide
+1. **A plain copy of DATA, made while the server is writing, may not open.** Of 12 copies that were
+   spread over 6 s under heavy writing, 9 refused to start, with a clear error. The other 3, and 12
+   quick ones, had every visit from before the copy began. README.md says to take a backup, but not
+   how, so a bad one might be found only when it's needed. I'd have it say to stop the server first.
+   The server's log suggests `stet deploy backup`, which needs a release, and which I didn't get to run.
+
+The two points in the review below are still open.
+
 ## 2027-01-07, of commit 597840e
 **No bug found.** All of this was tried on the built program:
 - 40,000 random calls, against a new model that replays each machine's life as SPEC.md says. They had
