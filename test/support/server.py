@@ -15,9 +15,16 @@ def token(name):
     return f"{name}-0123456789abcdef"
 
 
+class Server(subprocess.Popen):
+    def __exit__(self, *error):
+        """The end of a `with` kills it, if it's still running."""
+        self.kill()
+        super().__exit__(*error)
+
+
 def start():
     tokens = ",".join(f"{name}:{token(name)}" for name in NAMES)
-    server = subprocess.Popen(
+    server = Server(
         [os.environ["PROGRAM"]],
         env={**os.environ, "DATA": "data", "TOKENS": tokens},
         stdout=subprocess.PIPE,
