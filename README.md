@@ -27,6 +27,56 @@ With all 500,000 visits stored, each of 100 slots, it took about 150 MB of memor
 under a second. Even an empty store sets aside about 100 MB of disk. With 500,000 bags stored, a page
 of one machine's 10,000 took under 10 ms.
 
+## Backups
+A backup is taken while the server is stopped. Run these steps in this folder, after `stet build`, as
+the user who runs the server. They need Linux, Python 3, tar and gzip. `data` stands for your DATA. A
+step that fails prints `error:` and why, and exits with 1.
+
+### Stop the server
+Press Ctrl-C in its terminal, or send it SIGTERM with a plain `kill`, and wait until it has exited.
+If it had crashed, lost power or been ended by `kill -9`, first start it as usual, wait until it prints
+`ready`, and then stop it that way.
+
+### Take a backup
+    BACKUP=backups/$(date +%Y-%m-%d-%H%M%S)
+    python3 backup.py take data "$BACKUP"
+
+Once it prints `Backed up`, start the server again. The backup is a new folder that only you can read,
+and it gets its name only after it has passed the check below. So if this step fails partway, there's
+no new backup, and the earlier ones are unharmed. Keep a copy on another disk too: make it with
+`cp -a`, which keeps it private on a disk that has permissions, and check the copy.
+
+### Check a backup
+Set BACKUP to the one that you want, which `ls backups` lists. The server may be running.
+
+    python3 backup.py check "$BACKUP"
+
+This compares the backup with its checksum, and has the server open a scratch copy. A backup that was
+cut short or damaged ends in an error.
+
+### Restore a backup
+Stop the server, and set BACKUP to the one that you want. If the server won't start, just go on.
+
+    python3 backup.py restore "$BACKUP" data
+
+Once it prints `Restored`, start the server with the same TOKENS, which a backup doesn't hold. Only
+you can read the restored folder. The one that it replaced is kept as `data.replaced-…` until you
+remove it. If this step fails, `data` is as it was.
+
+### Limits of a backup
+- A copy of a running server's folder isn't a backup, and may not open. The steps refuse to take or
+  restore one while the server runs, and the server can't start until they end.
+- A folder that was copied incompletely may start without its latest changes, and with no error, since
+  it can look just like one that a crash left. To move the data, take a backup and restore it.
+- Restoring loses whatever was recorded after the backup.
+- A backup holds what DATA held. The check finds any later damage, but earlier damage only if it keeps
+  the server from starting.
+- Each step needs room for a copy of DATA in /tmp, or in the folder that TMPDIR names, and runs
+  tmp/main, or the program that PROGRAM names. A restore also needs to make a folder beside DATA, so
+  DATA can't be the top of a disk.
+- A step that's interrupted, killed or loses power leaves DATA either as it was or wholly restored. It
+  may leave a private `….partial-…` folder, or a `backup-check-…` in /tmp, which you can remove.
+
 ## Limits
 - A POST from another site that has a cookie and isn't labeled as JSON gets 401, even with a good
   token. Send `content-type: application/json` to avoid that.

@@ -1,39 +1,52 @@
-"""Takes, checks and restores backups of the folder that `server.start` uses."""
+"""Takes, checks and restores backups of the folder that `server.start` uses, by running README.md's
+steps just as they're shown."""
 import hashlib
-import itertools
 import os
+import re
 import signal
 import subprocess
+import time
 from pathlib import Path
 
-# README.md gives no steps, so these are what its reader would try.
-STEPS = {
-    "take": 'mkdir -p backups && cp -a data "$BACKUP"',
-    "check": 'ls -R "$BACKUP"',
-    "restore": 'rm -rf data && cp -a "$BACKUP" data',
-}
-numbers = itertools.count()
+PROJECT = Path(__file__).resolve().parents[2]
+
+
+def shown_under(title):
+    section = (PROJECT / "README.md").read_text().split(f"\n### {title}\n")[1].split("\n#")[0]
+    return "\n".join(re.findall(r"^    (.*)", section, re.MULTILINE))
+
+
+STEPS = {step: shown_under(f"{step.title()} a backup") for step in ["take", "check", "restore"]}
+
+# The script's own folder gets what the steps expect to find in the project's.
+Path("backup.py").write_bytes((PROJECT / "backup.py").read_bytes())
+Path("tmp").mkdir()
+Path("tmp/main").symlink_to(Path(os.environ["PROGRAM"]).resolve())
 
 
 def run(step, backup, setup=""):
-    """Returns whether the step succeeded. Its shell runs `setup` first."""
-    env = {**os.environ, "BACKUP": str(backup)}
-    script = f"{setup}\n{STEPS[step]}"
-    return subprocess.run(["sh", "-c", script], env=env, capture_output=True).returncode == 0
+    """Returns what BACKUP then is, or none if the step ended in an error. Its shell runs `setup` first."""
+    env = {**os.environ, "PROGRAM": "", "TMPDIR": os.path.abspath("tmp"), "BACKUP": str(backup)}
+    script = f'{setup}\n{STEPS[step]} && echo "$BACKUP"'
+    done = subprocess.run(["sh", "-c", script], env=env, capture_output=True, text=True)
+    if done.returncode != 0:
+        assert done.returncode == 1 and f"error: {step} failed: " in done.stderr, done
+        return None
+    return Path(done.stdout.splitlines()[-1])
 
 
 def take(setup=""):
     """Returns the new backup, or none if the step ended in an error."""
-    backup = Path(f"backups/{next(numbers)}")
-    return backup if run("take", backup, setup) else None
+    time.sleep(1)  # A backup is named by the second.
+    return run("take", "", setup)
 
 
 def check(backup):
-    return run("check", backup)
+    return run("check", backup) is not None
 
 
 def restore(backup, setup=""):
-    return run("restore", backup, setup)
+    return run("restore", backup, setup) is not None
 
 
 def stop(server, how=signal.SIGTERM):
