@@ -1,16 +1,17 @@
 #!/usr/bin/env python3
 """Tries the two ways in which a plain copy of DATA goes wrong: it breaks off, or the server is
-writing meanwhile."""
+writing meanwhile. Then makes the other mistakes that whoever keeps the backups might."""
 import concurrent.futures
 import itertools
 import os
 import shutil
+import subprocess
 import sys
 import threading
 from pathlib import Path
 
 sys.path.insert(0, os.path.join(os.path.dirname(os.path.abspath(__file__)), "support"))
-from backups import check, files, restore, stop, take
+from backups import check, contents, cut_journals, files, restore, stop, take
 from server import DRIVERS, Client, machine, start, visit
 
 VISITS = 2000
@@ -96,5 +97,54 @@ def a_copy_while_the_server_writes():
         assert [Client("manager").get(f"/machines/{id}")["seq"] for id in ids] == answered
 
 
+def tool(*arguments, **settings):
+    command = [sys.executable, "backup.py", *map(str, arguments)]
+    return subprocess.run(command, env={**os.environ, **settings}, capture_output=True, text=True)
+
+
+def expect_refused(why, *arguments, **settings):
+    before = sorted(os.listdir()), contents("data"), contents("backups")
+    done = tool(*arguments, **settings)
+    assert done.returncode == 1 and why in done.stderr, done
+    assert (sorted(os.listdir()), contents("data"), contents("backups")) == before
+
+
+def the_wrong_folder(backup):
+    expect_refused("never replaced", "take", "data", backup)
+    expect_refused("inside DATA", "take", "data", "data/backup")
+    expect_refused("stopped cleanly", "take", "mistyped", "backups/new")
+    expect_refused("stopped cleanly", "take", broken_copy("data"), "backups/new")
+    expect_refused("something other", "restore", backup, "backups")
+    expect_refused("No such file", "restore", "data", "data")
+    expect_refused("No such file", "restore", backup, "data", PROGRAM="unbuilt")
+
+    shutil.copytree("data", "damaged")
+    cut_journals("damaged")
+    expect_refused("doesn't open", "take", "damaged", "backups/new")
+
+
+def a_start_during_a_step(backup):
+    """Each step's trial of the server first tries to start it on DATA, and expects 3, for busy."""
+    Path("eager").write_text('#!/bin/sh\nDATA=data timeout 30 tmp/main\n[ $? = 3 ] && exec tmp/main\n')
+    Path("eager").chmod(0o700)
+    for arguments in [("take", "data", "backups/eager"), ("restore", backup, "data")]:
+        done = tool(*arguments, PROGRAM="eager")
+        assert done.returncode == 0, done
+
+
+def data_behind_a_link(backup):
+    os.rename("data", "real folder")
+    os.symlink("real folder", "data")
+    before = contents("data")
+    assert restore(backup) and os.path.islink("data") and contents("data") != before
+    assert [contents(kept) for kept in Path().glob("real folder.replaced-*")] == [before]
+
+
+with start() as empty:
+    stop(empty)
+first = take()
 a_copy_that_breaks_off()
 a_copy_while_the_server_writes()
+data_behind_a_link(first)
+a_start_during_a_step(first)
+the_wrong_folder(first)

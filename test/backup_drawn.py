@@ -10,7 +10,7 @@ import sys
 from pathlib import Path
 
 sys.path.insert(0, os.path.join(os.path.dirname(os.path.abspath(__file__)), "support"))
-from backups import check, contents, files, is_private, restore, stop, take
+from backups import check, contents, cut_journals, files, is_private, restore, stop, take
 from server import DRIVERS, Client, start
 
 MACHINES = ["m0", "m1", "m2"]
@@ -75,11 +75,6 @@ def crash_and_recover(server):
     server.wait()
     with start() as recovered:
         stop(recovered)
-
-
-def cut_journals():
-    for path in Path("data").glob("state.[01]"):
-        os.truncate(path, path.stat().st_size // 2)
 
 
 def a_restore_gives_every_answer(seed, end, mishap):
@@ -151,7 +146,7 @@ def other_users_are_kept_out():
 
 
 ends = [stop, crash_and_recover, lambda server: stop(server, signal.SIGINT)]
-mishaps = [lambda: shutil.rmtree("data"), cut_journals, lambda: None]
+mishaps = [lambda: shutil.rmtree("data"), lambda: cut_journals("data"), lambda: None]
 taken = [a_restore_gives_every_answer(*case) for case in zip(range(3), ends, mishaps)]
 damage_ends_in_an_error(taken[-1], taken[0])
 running_out_of_room_harms_nothing(taken[0])

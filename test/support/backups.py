@@ -58,6 +58,12 @@ def files(folder):
     return sorted(path for path in Path(folder).rglob("*") if path.is_file())
 
 
+def cut_journals(folder):
+    """Leaves half of what's written in each, not counting the zeros that it's padded with."""
+    for path in Path(folder).glob("state.[01]"):
+        os.truncate(path, len(path.read_bytes().rstrip(b"\0")) // 2)
+
+
 def contents(folder):
     """The name and a hash of everything in a folder. It's none if there's no such folder."""
     if not os.path.exists(folder):
