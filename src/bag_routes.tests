@@ -1,4 +1,4 @@
-import server/scenarios { Reply, TestClient }
+import server/scenarios { Reply, TestClient, kill, start }
 import ./scene { caller, cat, col, dan, m1, m1_visit, meg, outcome, visit, whole, with_server }
 
 with scenarios
@@ -221,6 +221,27 @@ test "a counter finds a bag by its machine only once it's closed and they have c
     expect listed(cat(), "machine=m1&after=S1") == "S2"
     expect listed(col(), "machine=m1") == "S1"
     expect listed(caller("counter-cy"), "machine=m1") == ""
+  })
+}
+
+test "a bag stays off its counter's list, and its seal stays used, across a restart" {
+  with_fleet(() => {
+    first = cat().post("/bags/S15/counts", `{"coins":{"100":2}}`)
+    expect whole(first) == "201 {hidden("recount").replace("S1", "S15")}"
+    report = whole(meg().get("/machines/m1/report"))
+
+    kill()
+    start([])
+    expect listed(cat(), "machine=m10") == ""
+    second = col().post("/bags/S15/counts", `{"coins":{"100":3}}`)
+    expect second.status() == 201 and second.text_at("state") == "balanced"
+    expect ["seq", "expected", "accepted", "variance"].map(name => second.int_at(name))
+      == [1, 300, 300, 0]
+    expect [0, 1].map(at => second.int_at("counts.{at}.total")) == [200, 300]
+    expect cat().get("/bags?machine=m10").body == `{"items":[` + second.body + `],"next":null}`
+    expect listed(col(), "machine=m1") == "S1"
+    expect outcome(visit("m10", 2, 300, "A9")) == "409 seal_used"
+    expect whole(meg().get("/machines/m1/report")) == report
   })
 }
 
