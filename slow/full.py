@@ -1,6 +1,6 @@
 #!/usr/bin/env python3
-"""Stores all 500,000 visits, each with 100 slots and a bag, and then times each kind of call.
-It takes several minutes. Run it in an empty folder, with PROGRAM and PORT set."""
+"""Stores all 500,000 visits, each with 100 slots and a bag, and then times each kind of call, on a
+restored backup. It takes several minutes. Run it in an empty folder, with PROGRAM and PORT set."""
 import hashlib
 import multiprocessing
 import os
@@ -8,6 +8,7 @@ import sys
 import time
 
 sys.path.insert(0, os.path.join(os.path.dirname(os.path.abspath(__file__)), "..", "test", "support"))
+from backups import check, restore, stop, take
 from server import DRIVERS, Client, machine, start, timed, visit
 
 MACHINES, VISITS_EACH = 2000, 250
@@ -72,6 +73,11 @@ if __name__ == "__main__":
         server.kill()
         server.wait()
         server = timed("restart", start)
+        stop(server)
+        backup = timed("a backup", take)
+        assert timed("a check", lambda: check(backup))
+        assert timed("a restore", lambda: restore(backup))
+        server = start()
         use()
     finally:
         server.kill()

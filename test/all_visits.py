@@ -1,11 +1,13 @@
 #!/usr/bin/env python3
 """Reaches the cap of 500,000 visits in all. Each is as small as can be, so that this is quick enough
-for every change. slow/full.py does it with the largest."""
+for every change. slow/full.py does it with the largest. Then it restores a backup of them all."""
 import os
+import shutil
 import socket
 import sys
 
 sys.path.insert(0, os.path.join(os.path.dirname(os.path.abspath(__file__)), "support"))
+from backups import restore, stop, take
 from server import DRIVERS, PORT, Client, machine, start, timed, token
 
 MACHINES, VISITS_EACH, BATCH = 250, 2000, 20
@@ -44,6 +46,13 @@ def fill():
             expect_created(connection, BATCH)
 
 
+def expect_full():
+    driver = Client(DRIVERS[0])
+    refused = driver.send("POST", f"/machines/m{MACHINES}/visits", visit_body(1), 409)
+    assert refused == {"error": "limit"}
+    driver.send("POST", "/machines/m0/visits", visit_body(VISITS_EACH), 200)
+
+
 server = start()
 try:
     manager = Client("manager")
@@ -51,10 +60,13 @@ try:
     for number in range(MACHINES + 1):
         manager.post("/machines", {**machine(f"m{number}", DRIVERS[0]), "slots": slots}, 201)
     timed("visits", fill)
+    expect_full()
 
-    driver = Client(DRIVERS[0])
-    refused = driver.send("POST", f"/machines/m{MACHINES}/visits", visit_body(1), 409)
-    assert refused == {"error": "limit"}
-    driver.send("POST", "/machines/m0/visits", visit_body(VISITS_EACH), 200)
+    stop(server)
+    backup = timed("a backup", take)
+    shutil.rmtree("data")
+    assert timed("a restore", lambda: restore(backup))
+    server = start()
+    expect_full()
 finally:
     server.kill()
