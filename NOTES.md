@@ -1,10 +1,7 @@
 # Notes
 
 ## Open questions about the spec
-- **Should a counter be able to list all of a machine's bags?** The ticket gives `machine` to every
-  caller of `GET /bags`, but that would tell a counter which machine a sealed bag came from, against
-  rule 3 and R12. So with `machine`, a counter gets only the closed bags that they counted, whose
-  machine they already see. A manager gets them all.
+None.
 
 ## Rules that must always hold
 1. No item goes unaccounted for. What a machine started with and was given, less what was taken
@@ -28,6 +25,9 @@
 9. A machine's list of bags never has another machine's bag, and paging through it never gives a bag
    twice.
 10. Listing changes nothing.
+11. Restoring a backup by README.md's steps gives back everything that was answered with success
+    before it, or ends in an error. It never gives back just a part.
+12. A backup or a restore that fails harms neither the present data nor an earlier backup.
 
 ## Other rules
 - A POST with a good token is `unauthorized` if it has any cookie, isn't labeled as JSON, and comes
@@ -52,3 +52,7 @@
 - A change that's answered with `internal` or `unavailable` may still be stored, wholly, and may show
   only a moment later.
 - A token under 16 characters in TOKENS works, but is warned about in the log.
+- backup.py refuses to replace a backup, to put one inside DATA, or to restore over a folder that holds
+  only other things. If DATA is a link, it restores the folder that the link leads to.
+- It won't back up a folder whose server has never stopped cleanly. It can't tell a later crash from a
+  stop, and then backs up what the next start would find.
