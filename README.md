@@ -187,8 +187,8 @@ The proofs rely on these checks. If one fails, the call panics and nothing is sa
   simultaneous calls (P7), in src/faults.tests.
 - Everything about backups (R18, P12 and P13). test/backup.py and test/backup_drawn.py run the steps
   above as they're shown, on drawn histories and damaged backups. test/backup_faults.py fails or kills
-  backup.py at each step, where strace is installed. For a power loss, it only checks the order of the
-  syncs.
+  backup.py at each of its own writes, syncs and renames, where strace is installed. For a power loss,
+  it only checks the order of the syncs.
 - Which roles may call each route, and the order of errors. Blind counting rests on this too, since a
   machine, its visits and its report show what a bag should hold.
 - Who is let in when a browser or a proxy adds a cookie, an origin or a host name (src/callers.tests).
