@@ -79,8 +79,8 @@ remove it. If this step fails, `data` is as it was.
 - The server isn't told of these backups, so its log still says that it knows of none.
 
 ## Limits
-- A POST from another site that has a cookie and isn't labeled as JSON gets 401, even with a good
-  token. Send `content-type: application/json` to avoid that.
+- A POST that has a cookie, isn't labeled as JSON and comes from another site, by its `sec-fetch-site`
+  or `origin`, gets 401 even with a good token. Send `content-type: application/json` to avoid that.
 - Data saved before corrections existed has no record of resets. There, a reset is taken to have been
   made just where some reading moved without a visit. So one that only repeated the readings is
   missed, and correcting the visit before it moves those readings too.
@@ -90,7 +90,8 @@ remove it. If this step fails, `data` is as it was.
   500,000.
 - A counter who lists bags by `machine` gets only the closed ones that they counted, since any other
   bag's machine is hidden from them.
-- A correction can't change what a closed bag expects, so correct a visit before settling its bag.
+- A correction can't change what a closed bag expects, even if a typo left a false loss. That gets
+  `bag_closed`, so correct a visit before settling its bag.
 
 ## What's proved
 Numbers such as P1 and R12 are those of SPEC.md's promises and rules.
