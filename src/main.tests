@@ -1,6 +1,7 @@
-// The spec's examples, and who may call each route.
+// The spec's examples, a longer history, and who may call each route.
+import json
 import server/scenarios { anonymous, kill, start }
-import ./scene { caller, cat, col, dan, m1, m1_visit, meg, outcome, visit, with_server }
+import ./scene { caller, cat, col, dan, m1, m1_visit, meg, outcome, visit, whole, with_server }
 
 with scenarios
 
@@ -55,6 +56,74 @@ test "example 3: cash stays in the machine, and then its bag is lost" {
     settled = meg().post("/bags/S1/settle", `{"amount":0,"note":"lost"}`)
     expect settled.int_at("expected") == 500 and settled.int_at("variance") == -500
     expect cash_of_m1() == `{"metered":500,"unbagged":0,"open":0,"accepted":0,"variance":-500}`
+  })
+}
+
+// A body with this cash meter, these numbers for slot A1, and the fields in `rest`.
+fn a1_body(rest: Str, cash_meter: Int, meter: Int, found: Int, added: Int) -> Text {
+  slot = json.object().put("slot", "A1").put("meter", meter).put("found", found)
+  slots = slot.put("removed", 0).put("added", added).finish()
+  `{"cashMeter":` + "{cash_meter}," + `"slots":[` + "{slots}],{rest}}"
+}
+
+// m1 has had four visits. S1 is balanced, S2 expects 600 since a correction, and A9 expects 650.
+// Dan's other machine, m10, has had one.
+fn with_history(scene: fn()) {
+  with_server(() => {
+    _ = meg().post("/machines", m1)
+    _ = dan().post("/machines/m1/visits", m1_visit)
+    _ = cat().post("/bags/S1/counts", `{"coins":{"25":22}}`)
+    _ = col().post("/bags/S1/counts", `{"coins":{"100":5,"25":3,"10":2}}`)
+    _ = dan().post("/machines/m1/visits", a1_body(`"seq":2,"seal":"S2"`, 800, 3, 12, 3))
+    _ = dan().post("/machines/m1/visits", a1_body(`"seq":3,"seal":null`, 1500, 9, 17, 0))
+    _ = meg().post("/machines/m1/visits/2/correct", a1_body(`"note":"typo"`, 1100, 6, 12, 8))
+    _ = dan().post("/machines/m1/visits", a1_body(`"seq":4,"seal":"A9"`, 1750, 11, 15, 5))
+
+    m10 = `{"id":"m10","driver":"driver-dan","tolerance":0,"cashMeter":0,`
+      + `"slots":[{"slot":"A1","capacity":10,"stock":10,"meter":0}]}`
+    _ = meg().post("/machines", m10)
+    _ = dan().post("/machines/m10/visits", a1_body(`"seq":1,"seal":"S15"`, 300, 2, 8, 2))
+    scene()
+  })
+}
+
+test "a dispute is settled, and a visit from before a reset is corrected" {
+  with_history(() => {
+    rest_hidden = `"machine":null,"seq":null,"expected":null,"counts":null,`
+      + `"accepted":null,"variance":null,"note":null}`
+    expect whole(cat().post("/bags/S2/counts", `{"coins":{"100":5}}`))
+      == `201 {"seal":"S2","state":"recount",` + rest_hidden
+    expect whole(col().post("/bags/S2/counts", `{"coins":{"25":20}}`))
+      == `201 {"seal":"S2","state":"disputed",` + rest_hidden
+    expect whole(meg().post("/bags/S2/settle", `{"amount":500,"note":"Both counts agree"}`))
+      == `200 {"seal":"S2","state":"settled","machine":"m1","seq":2,"expected":600,"counts":[`
+        + `{"counter":"counter-cat","coins":{"100":5},"total":500},`
+        + `{"counter":"counter-col","coins":{"25":20},"total":500}],`
+        + `"accepted":500,"variance":-100,"note":"Both counts agree"}`
+
+    reset = meg().post("/machines/m1/reset", `{"cashMeter":0,"slots":[{"slot":"A1","meter":0}]}`)
+    expect whole(reset)
+      == `200 {"id":"m1","driver":"driver-dan","tolerance":10,"cashMeter":0,`
+        + `"slots":[{"slot":"A1","capacity":20,"stock":20,"meter":0}],"seq":4}`
+    expect whole(dan().post("/machines/m1/visits", a1_body(`"seq":5,"seal":null`, 200, 2, 17, 0)))
+      == `201 {"machine":"m1","driver":"driver-dan","seq":5,"cashMeter":200,"seal":null,`
+        + `"metered":200,"slots":[{"slot":"A1","meter":2,"found":17,"removed":0,"added":0,`
+        + `"sold":2,"missing":1,"stock":17}],"corrections":[]}`
+
+    correction = a1_body(`"note":"Read from the old meters"`, 1800, 12, 15, 4)
+    expect whole(meg().post("/machines/m1/visits/4/correct", correction))
+      == `200 {"machine":"m1","driver":"driver-dan","seq":4,"cashMeter":1800,"seal":"A9",`
+        + `"metered":300,"slots":[{"slot":"A1","meter":12,"found":15,"removed":0,"added":4,`
+        + `"sold":3,"missing":-1,"stock":19}],"corrections":[{"manager":"manager-meg",`
+        + `"note":"Read from the old meters","was":{"cashMeter":1750,`
+        + `"slots":[{"slot":"A1","meter":11,"found":15,"removed":0,"added":5}]}}]}`
+    expect whole(meg().get("/machines/m1/report"))
+      == `200 {"products":{"opening":10,"added":24,"removed":1,"sold":16,"missing":0,"stock":17},`
+        + `"cash":{"metered":2100,"unbagged":200,"open":700,"accepted":1095,"variance":-105}}`
+
+    expect whole(dan().get("/machines?after=m1"))
+      == `200 {"items":[{"id":"m10","driver":"driver-dan","tolerance":0,"cashMeter":300,`
+        + `"slots":[{"slot":"A1","capacity":10,"stock":10,"meter":2}],"seq":1}],"next":null}`
   })
 }
 
