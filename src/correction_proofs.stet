@@ -6,7 +6,7 @@ spec fn starts_from(line: Line, slot: Slot) -> Bool {
     and slot.stock == line.outcome.missing + line.outcome.sold + line.refill.found
 }
 
-spec fn is_measured_from(line: Line, was: Line, previous: Refill, follows_reset: Bool) -> Bool {
+spec fn is_remeasured(line: Line, was: Line, previous: Refill, follows_reset: Bool) -> Bool {
   advance = (line.refill.meter - previous.meter).floor_mod(1_000_000)
   line.refill == was.refill
     and line.outcome.stock == was.outcome.stock
@@ -44,8 +44,8 @@ spec fn fits_in_place_of(slot: Slot, was: Slot) -> Bool {
     and (slot.stock == was.stock or slot.stock <= slot.capacity)
 }
 
-// Whether these books have one more correction than `was`, and its machine but for what that moves.
-spec fn Books.have_outline_of(self, was: Books) -> Bool {
+// Whether these rows have one more correction than `was`, and its machine but for what that moves.
+spec fn AffectedRows.have_outline_of(self, was: AffectedRows) -> Bool {
   cents = @visit.metered - was.visit.metered + (@next?.metered else 0) - (was.next?.metered else 0)
   @machine.cash.metered == was.machine.cash.metered + cents
     and @machine.cash == Cash { ..was.machine.cash, metered: @machine.cash.metered }

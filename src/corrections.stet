@@ -11,7 +11,7 @@ import ./values { CashMeter, Id, Note, Seq, cash_wrap, item_wrap }
 import ./visits { Correction, Figures, Line, Submission, Visit }
 
 // What a manager sends, for the visit with this seq.
-pub data Amendment {
+pub data SentCorrection {
   seq: Seq,
   cash_meter: CashMeter,
   refills: Map<Id, Refill>,
@@ -19,11 +19,12 @@ pub data Amendment {
   note: Note,
 }
 
-// A visit, its machine and the visit after it. No later visit is measured from its figures.
-pub data Books { machine: Machine, visit: Visit, next: Visit? }
+// The rows that correcting a visit can change, apart from bags: the visit, its machine and the next
+// visit. No later one is measured from its figures.
+pub data AffectedRows { machine: Machine, visit: Visit, next: Visit? }
 
 // Whether a visit has just the figures that were sent, with each slot's under its own name.
-pub spec fn has_figures(visit: Visit, sent: Amendment, machine: Machine) -> Bool {
+pub spec fn has_figures(visit: Visit, sent: SentCorrection, machine: Machine) -> Bool {
   visit.cash_meter == sent.cash_meter
     and sent.refills.size == machine.slots.size
     and visit.lines.size == machine.slots.size
@@ -31,7 +32,7 @@ pub spec fn has_figures(visit: Visit, sent: Amendment, machine: Machine) -> Bool
 }
 
 // Whether a visit has the figures that were sent, and its last correction is signed as they were.
-pub spec fn records(visit: Visit, sent: Amendment, machine: Machine) -> Bool {
+pub spec fn has_correction(visit: Visit, sent: SentCorrection, machine: Machine) -> Bool {
   has_figures(visit, sent, machine)
     and visit.corrections.last() is some(last)
     and last.manager == sent.manager
@@ -39,30 +40,31 @@ pub spec fn records(visit: Visit, sent: Amendment, machine: Machine) -> Bool {
 }
 
 // Whether R14 allows these figures, apart from what they do to bags.
-pub spec fn Books.allow(self, sent: Amendment) -> Bool {
-  is_valid_for(sent, @visit, @machine)
+pub spec fn AffectedRows.may_take(self, sent: SentCorrection) -> Bool {
+  may_replace(sent, @visit, @machine)
     and if @next is some(next) {
-      correction_rules.is_reset_between(@visit, next) or leads_to(sent, next, @machine)
+      correction_rules.is_reset_between(@visit, next) or may_precede(sent, next, @machine)
     }
 }
 
 // Whether the new figures pass R2, R3 and R5, measured from where the visit started.
-spec fn is_valid_for(sent: Amendment, visit: Visit, machine: Machine) -> Bool {
+spec fn may_replace(sent: SentCorrection, visit: Visit, machine: Machine) -> Bool {
   machine.is_named_once_by(sent.refills)
     and (visit.metered + sent.cash_meter - visit.cash_meter).floor_mod(100_000_000) < 50_000_000
     and every at, slot in machine.slots {
-      sent.refills.get(slot.slot) is some(refill) and suits(refill, visit.lines[at], slot)
+      sent.refills.get(slot.slot) is some(refill)
+        and may_replace_line(refill, visit.lines[at], slot)
     }
 }
 
-spec fn suits(refill: Refill, was: Line, slot: Slot) -> Bool {
+spec fn may_replace_line(refill: Refill, was: Line, slot: Slot) -> Bool {
   (was.outcome.sold + refill.meter - was.refill.meter).floor_mod(1_000_000) < 500_000
     and refill.removed <= refill.found <= slot.capacity
     and refill.found - refill.removed + refill.added <= slot.capacity
 }
 
 // Whether the next visit's advances pass R2, measured from the new readings.
-spec fn leads_to(sent: Amendment, next: Visit, machine: Machine) -> Bool {
+spec fn may_precede(sent: SentCorrection, next: Visit, machine: Machine) -> Bool {
   (next.cash_meter - sent.cash_meter).floor_mod(100_000_000) < 50_000_000
     and every at, slot in machine.slots {
       sent.refills.get(slot.slot) is some(refill)
@@ -70,8 +72,8 @@ spec fn leads_to(sent: Amendment, next: Visit, machine: Machine) -> Bool {
     }
 }
 
-// Whether what comes after the visit starts from the stocks that it left, as in all stored books.
-fn Books.are_linked(self) -> Bool {
+// Whether what comes after the visit starts from the stocks that it left, as in all stored rows.
+fn AffectedRows.are_linked(self) -> Bool {
   size = @machine.slots.size
   if @visit.lines.size != size or (@next?.lines.size else size) != size { return false }
   every at, line in @visit.lines {
@@ -118,16 +120,16 @@ fn is_reset_since(visit: Visit, later: Machine) -> Bool {
 }
 
 // Works out a visit again with new figures, from the same start, and records those that it had.
-fn amended(was: Visit, machine: Machine, sent: Amendment) -> Visit {
+fn correct_figures(was: Visit, machine: Machine, sent: SentCorrection) -> Visit {
   proved require was.lines.size == machine.slots.size
-  claim if succeeds { correction_rules.has_new_figures(result, was) }
-  claim succeeds == is_valid_for(sent, was, machine)
-  claim if succeeds { records(result, sent, machine) }
+  claim if succeeds { correction_rules.allows_visit(result, was) }
+  claim succeeds == may_replace(sent, was, machine)
+  claim if succeeds { has_correction(result, sent, machine) }
   claim if succeeds {
     every at, line in result.lines { line.outcome.stock <= machine.slots[at].capacity }
   }
 
-  Amendment { seq, cash_meter, refills, manager, note } = sent
+  SentCorrection { seq, cash_meter, refills, manager, note } = sent
   resent = Submission { seq, cash_meter, seal: was.seal, refills }
   corrections = was.corrections + [Correction { manager, note, was: was.figures() }]
   start = just_before(was, machine)
@@ -145,7 +147,7 @@ fn amended(was: Visit, machine: Machine, sent: Amendment) -> Visit {
 }
 
 // Works out the next visit again, from the corrected figures of the one before it.
-fn measured_from(figures: Figures, next: Visit, follows_reset: Bool) -> Visit {
+fn remeasure(figures: Figures, next: Visit, follows_reset: Bool) -> Visit {
   proved require figures.refills.size == next.lines.size
   claim succeeds
     == (follows_reset
@@ -160,7 +162,7 @@ fn measured_from(figures: Figures, next: Visit, follows_reset: Bool) -> Visit {
     result == Visit { ..next, metered, follows_reset, lines: result.lines }
       and result.lines.size == next.lines.size
       and every at, line in result.lines {
-        is_measured_from(line, next.lines[at], figures.refills[at], follows_reset)
+        is_remeasured(line, next.lines[at], figures.refills[at], follows_reset)
       }
   }
 
@@ -219,17 +221,17 @@ fn carry_over(edit machine: Machine, visit: Visit, was_reset: Bool) {
   }
 }
 
-// Returns the books as corrected, or none if `sent` only repeats the visit's current figures. The
+// Returns the rows as corrected, or none if `sent` only repeats the visit's current figures. The
 // change in metered cash is left for the caller to put in a bag or in the machine.
-pub fn Books.corrected_by(self, sent: Amendment) -> Books? {
+pub fn AffectedRows.corrected_by(self, sent: SentCorrection) -> AffectedRows? {
   require @are_linked()
   claim (succeeds and result is none) == has_figures(@visit, sent, @machine)
-  claim succeeds == (has_figures(@visit, sent, @machine) or @allow(sent))
-  claim if succeeds and result is some(books) { books.have_outline_of(self) }
-  claim if succeeds and result is some(books) { records(books.visit, sent, @machine) }
-  claim if succeeds and result is some(books) { correction_rules.is_correction_of(books, self) }
-  claim if succeeds and result is some(books) {
-    visits.unaccounted(books.machine) == visits.unaccounted(@machine)
+  claim succeeds == (has_figures(@visit, sent, @machine) or @may_take(sent))
+  claim if succeeds and result is some(rows) { rows.have_outline_of(self) }
+  claim if succeeds and result is some(rows) { has_correction(rows.visit, sent, @machine) }
+  claim if succeeds and result is some(rows) { correction_rules.allows(rows, self) }
+  claim if succeeds and result is some(rows) {
+    visits.unaccounted(rows.machine) == visits.unaccounted(@machine)
   }
 
   refills = @machine.in_slot_order(sent.refills) else fail Refusal.slot_mismatch
@@ -242,35 +244,40 @@ pub fn Books.corrected_by(self, sent: Amendment) -> Books? {
 
 // Here and below, a reset that only a moved reading showed is put on record, since the new readings
 // may happen to be the reset's.
-fn Books.with_last_corrected(self, sent: Amendment) -> Books {
+fn AffectedRows.with_last_corrected(self, sent: SentCorrection) -> AffectedRows {
   proved require @are_linked(), @next is none
-  claim succeeds == @allow(sent)
+  claim succeeds == @may_take(sent)
   claim if succeeds { result.have_outline_of(self) }
-  claim if succeeds { records(result.visit, sent, @machine) }
-  claim if succeeds { correction_rules.is_correction_of(result, self) }
+  claim if succeeds { has_correction(result.visit, sent, @machine) }
+  claim if succeeds { correction_rules.allows(result, self) }
   claim if succeeds {
     visits.unaccounted(result.machine) == visits.unaccounted(@machine)
   }
 
-  visit = amended(@visit, @machine, sent)
+  visit = correct_figures(@visit, @machine, sent)
   var machine = @machine
   carry_over(edit machine, visit, was_reset: is_reset_since(@visit, @machine))
   rebook(edit machine.products, @visit.lines, visit.lines)
   machine.cash.metered += visit.metered - @visit.metered
-  prove correction_rules.ends_at(machine, @machine, visit, @visit)
+  prove correction_rules.allows_machine(machine, @machine, visit, @visit)
   proof stocks_move_alike(visit.lines, @visit.lines, machine.slots, @machine.slots)
-  Books { machine, visit, next: none }
+  AffectedRows { machine, visit, next: none }
 }
 
-fn Books.with_earlier_corrected(self, sent: Amendment, figures: Figures, old_next: Visit) -> Books {
+fn AffectedRows.with_earlier_corrected(
+  self,
+  sent: SentCorrection,
+  figures: Figures,
+  old_next: Visit,
+) -> AffectedRows {
   proved require @are_linked(), @next == old_next
   proved require figures.cash_meter == sent.cash_meter,
     figures.refills.size == @machine.slots.size,
     every at, slot in @machine.slots { sent.refills.get(slot.slot) == figures.refills[at] }
-  claim succeeds == @allow(sent)
+  claim succeeds == @may_take(sent)
   claim if succeeds { result.have_outline_of(self) }
-  claim if succeeds { records(result.visit, sent, @machine) }
-  claim if succeeds { correction_rules.is_correction_of(result, self) }
+  claim if succeeds { has_correction(result.visit, sent, @machine) }
+  claim if succeeds { correction_rules.allows(result, self) }
   claim if succeeds {
     visits.unaccounted(result.machine) == visits.unaccounted(@machine)
   }
@@ -284,23 +291,23 @@ fn Books.with_earlier_corrected(self, sent: Amendment, figures: Figures, old_nex
   prove was_reset == correction_rules.is_reset_between(@visit, old_next)
 
   // The next visit comes first, so that its misread meter is reported before this one's bad stock.
-  next = measured_from(figures, old_next, was_reset)
-  visit = amended(@visit, @machine, sent)
+  next = remeasure(figures, old_next, was_reset)
+  visit = correct_figures(@visit, @machine, sent)
   var machine = @machine
   rebook(edit machine.products, @visit.lines, visit.lines)
   rebook(edit machine.products, old_next.lines, next.lines)
   machine.cash.metered += visit.metered - @visit.metered + next.metered - old_next.metered
   prove every at, line in visit.lines { line.refill == figures.refills[at] }
-  prove correction_rules.has_new_totals(Books { machine, visit, next }, self)
+  prove correction_rules.allows_totals(AffectedRows { machine, visit, next }, self)
   prove every at, line in next.lines {
-    is_measured_from(line, old_next.lines[at], visit.lines[at].refill, was_reset)
+    is_remeasured(line, old_next.lines[at], visit.lines[at].refill, was_reset)
   }
 
   prove every line in visit.lines {
     line.outcome.stock == line.refill.found - line.refill.removed + line.refill.added
   }
 
-  prove correction_rules.is_measured_again(next, old_next, visit, @visit)
+  prove correction_rules.allows_next_visit(next, old_next, visit, @visit)
   proof moves_cancel(visit.lines, @visit.lines, next.lines, old_next.lines)
-  Books { machine, visit, next }
+  AffectedRows { machine, visit, next }
 }

@@ -248,9 +248,9 @@ inline fn State.has_corrected(self, before: State, id: Str) -> Bool {
 
 // Whether a corrected visit, the next one and their machine have changed just as they should.
 inline fn State.follows_correction(self, before: State, id: Str, seq: Int) -> Bool {
-  @books(id, seq) is some(books)
-    and before.books(id, seq) is some(was)
-    and correction_rules.is_correction_of(books, was)
+  @affected_rows(id, seq) is some(rows)
+    and before.affected_rows(id, seq) is some(was)
+    and correction_rules.allows(rows, was)
 }
 
 // Whether a bag has one more count, and the state that R9 gives it.

@@ -8,7 +8,7 @@ import ./bags { Bag, BagState, Count }
 import ./cash { Cash }
 import ./coins { Coins }
 import ./correction_rules
-import ./corrections { Amendment, Books }
+import ./corrections { SentCorrection, AffectedRows }
 import ./machines { Machine, Products, Setup }
 import ./refusals { Refusal }
 import ./values { Amount, CashMeter, Id, ItemMeter, Note }
@@ -255,10 +255,10 @@ pub fn State.add_visit(edit self, id: Str, sent: Submission, caps: Caps = Caps {
   visit
 }
 
-spec fn State.stored_books(self, id: Str, seq: Int) -> Books? {
+spec fn State.stored_rows(self, id: Str, seq: Int) -> AffectedRows? {
   machine = try @machines.row(id)
   visit = try @visits.row((id, seq))
-  Books { machine, visit, next: @visits.row((id, seq + 1)) }
+  AffectedRows { machine, visit, next: @visits.row((id, seq + 1)) }
 }
 
 // Whether the machine has a closed bag from this visit or a later one.
@@ -268,8 +268,8 @@ spec fn State.has_closed_bag_from(self, id: Str, seq: Int) -> Bool {
   }
 }
 
-fn State.books(self, id: Str, seq: Int) -> Books? {
-  Books {
+fn State.affected_rows(self, id: Str, seq: Int) -> AffectedRows? {
+  AffectedRows {
     machine: try @machines.get(id),
     visit: try @visits.get((id, seq)),
     next: @visits.get((id, seq + 1)),
@@ -278,46 +278,51 @@ fn State.books(self, id: Str, seq: Int) -> Books? {
 
 // Corrects a visit, and all that was worked out from it. If this fails after an edit, the store
 // saves none of them.
-pub fn State.correct_visit(edit self, id: Str, sent: Amendment, caps: Caps = Caps {}) -> Visit {
+pub fn State.correct_visit(
+  edit self,
+  id: Str,
+  sent: SentCorrection,
+  caps: Caps = Caps {},
+) -> Visit {
   // Repeating the current figures is always accepted, and changes nothing.
-  claim if (old self).stored_books(id, sent.seq) is some(was)
+  claim if (old self).stored_rows(id, sent.seq) is some(was)
       and corrections.has_figures(was.visit, sent, was.machine) {
     succeeds and result == was.visit and identical(self, old self)
   }
 
   // Other figures are refused unless they're valid and there's room, and then only for a closed
   // bag.
-  claim if (old self).stored_books(id, sent.seq) is some(was)
+  claim if (old self).stored_rows(id, sent.seq) is some(was)
       and not corrections.has_figures(was.visit, sent, was.machine) {
     has_room = was.visit.corrections.size < caps.corrections_per_visit
       and old @corrections_made < caps.corrections
-    if was.allow(sent) and has_room { succeeds or fails Refusal.bag_closed } else { fails }
+    if was.may_take(sent) and has_room { succeeds or fails Refusal.bag_closed } else { fails }
   }
 
   claim if fails Refusal.bag_closed { (old self).has_closed_bag_from(id, sent.seq) }
   claim if succeeds {
-    (old self).stored_books(id, sent.seq) is some(was)
+    (old self).stored_rows(id, sent.seq) is some(was)
       and @visits.row((id, sent.seq)) == result
       and corrections.has_figures(result, sent, was.machine)
-      and (result == was.visit or corrections.records(result, sent, was.machine))
+      and (result == was.visit or corrections.has_correction(result, sent, was.machine))
       and @machines.differs_only_at(old @machines, id)
   }
 
   seq = sent.seq
-  was = @books(id, seq) else fail Refusal.not_found
+  was = @affected_rows(id, seq) else fail Refusal.not_found
 
   // Without this step, the claims above need a long search.
-  prove identical(@stored_books(id, seq), some(was))
-  books = was.corrected_by(sent) else return was.visit
+  prove identical(@stored_rows(id, seq), some(was))
+  rows = was.corrected_by(sent) else return was.visit
 
   // This one shortens the search too.
-  prove was.allow(sent) and not corrections.has_figures(was.visit, sent, was.machine)
+  prove was.may_take(sent) and not corrections.has_figures(was.visit, sent, was.machine)
 
   // Changes that go into one bag are added up first, since a closed bag allows those that cancel.
-  own_cents = books.visit.metered - was.visit.metered
-  next_cents = (books.next?.metered else 0) - (was.next?.metered else 0)
+  own_cents = rows.visit.metered - was.visit.metered
+  next_cents = (rows.next?.metered else 0) - (was.next?.metered else 0)
   is_sealed = was.visit.seal is not none
-  var cash = books.machine.cash
+  var cash = rows.machine.cash
   @move_cash(edit cash, id, seq, if is_sealed { own_cents } else { 0 })
   @move_cash(edit cash, id, seq + 1, if is_sealed { next_cents } else { own_cents + next_cents })
 
@@ -326,12 +331,12 @@ pub fn State.correct_visit(edit self, id: Str, sent: Amendment, caps: Caps = Cap
     fail Refusal.limit
   }
 
-  proof correction_rules.leaves_bagging_free(books, was, cash)
-  @machines.put(id, Machine { ..books.machine, cash })
-  @visits.put((id, seq), books.visit)
-  if books.next is some(next) { @visits.put((id, seq + 1), next) }
+  proof correction_rules.leaves_bagging_free(rows, was, cash)
+  @machines.put(id, Machine { ..rows.machine, cash })
+  @visits.put((id, seq), rows.visit)
+  if rows.next is some(next) { @visits.put((id, seq + 1), next) }
   @corrections_made += 1
-  books.visit
+  rows.visit
 }
 
 // Books more cash as metered at a visit, in the bag that it went into or else in the machine.

@@ -268,8 +268,8 @@ test "the caps are the spec's, and no table has a lower one of its own" {
   expect state.visits.max_rows >= 500_000 and state.bags.max_rows >= 500_000
 }
 
-fn amendment(seq: Seq, cash_meter: CashMeter) -> Amendment {
-  Amendment { seq, cash_meter, refills: submission(seq).refills, manager: "meg", note: "typo" }
+fn sent_correction(seq: Seq, cash_meter: CashMeter) -> SentCorrection {
+  SentCorrection { seq, cash_meter, refills: submission(seq).refills, manager: "meg", note: "typo" }
 }
 
 // Machine a, with a visit for each of these seals. Each metered 100.
@@ -286,9 +286,9 @@ fn with_visits(seals: [Id?]) -> State {
 // As in the store, a change that fails leaves nothing behind.
 fn corrected(before: State, seq: Seq, cash_meter: CashMeter, caps: Caps = Caps {}) -> State {
   var state = copy before
-  _ = state.correct_visit("a", amendment(seq, cash_meter), caps)
+  _ = state.correct_visit("a", sent_correction(seq, cash_meter), caps)
   expect rule_broken_by(before, after => {
-    _ = after.correct_visit("a", amendment(seq, cash_meter), caps)
+    _ = after.correct_visit("a", sent_correction(seq, cash_meter), caps)
   }) == "none"
 
   state
@@ -337,15 +337,15 @@ test "corrections are capped in all and for each visit, after every other check"
 
 // Returns the rule that's broken if this edit is made along with a second correction of visit
 // `seq`.
-fn rule_broken_by_correction(seq: Seq, change: fn(edit Books)) -> Text {
+fn rule_broken_by_correction(seq: Seq, change: fn(edit AffectedRows)) -> Text {
   before = corrected(with_visits([none, none]), seq, 100 * seq + 1)
   rule_broken_by(before, state => {
-    _ = state.correct_visit("a", amendment(seq, 100 * seq + 30))
-    var books = state.books("a", seq) else panic("it was just corrected")
-    change(edit books)
-    state.machines.put("a", books.machine)
-    state.visits.put(("a", seq), books.visit)
-    if books.next is some(next) { state.visits.put(("a", seq + 1), next) }
+    _ = state.correct_visit("a", sent_correction(seq, 100 * seq + 30))
+    var rows = state.affected_rows("a", seq) else panic("it was just corrected")
+    change(edit rows)
+    state.machines.put("a", rows.machine)
+    state.visits.put(("a", seq), rows.visit)
+    if rows.next is some(next) { state.visits.put(("a", seq + 1), next) }
   })
 }
 
@@ -353,20 +353,18 @@ test "the rules refuse a correction that rewrites the record, or is worked out w
   seq = each(Seq(1), Seq(2))
   expect rule_broken_by_correction(seq, _ => {}) == "none"
   for broken in [
-    rule_broken_by_correction(seq, books => books.visit.driver = "dee"),
-    rule_broken_by_correction(seq, books => books.visit.seal = "S1"),
-    rule_broken_by_correction(seq, books => books.visit.cash_meter += 1),
-    rule_broken_by_correction(seq, books => books.visit.lines[0].refill.meter = 1),
-    rule_broken_by_correction(seq, books => books.visit.corrections[0].note = "other"),
-    rule_broken_by_correction(seq, books => books.visit.corrections[1].was.cash_meter = 0),
-    rule_broken_by_correction(seq, books => books.visit.corrections.truncate(1)),
-    rule_broken_by_correction(seq, books => books.machine.cash_meter = 0),
-    rule_broken_by_correction(seq, books => books.machine.was_reset = true),
-    rule_broken_by_correction(seq, books => { _ = books.machine.cash.collect(5, has_seal: false) }),
-    rule_broken_by_correction(1, books => if edit books.next is some(next) {
-      next.cash_meter += 1
-    }),
-    rule_broken_by_correction(1, books => if edit books.next is some(next) {
+    rule_broken_by_correction(seq, rows => rows.visit.driver = "dee"),
+    rule_broken_by_correction(seq, rows => rows.visit.seal = "S1"),
+    rule_broken_by_correction(seq, rows => rows.visit.cash_meter += 1),
+    rule_broken_by_correction(seq, rows => rows.visit.lines[0].refill.meter = 1),
+    rule_broken_by_correction(seq, rows => rows.visit.corrections[0].note = "other"),
+    rule_broken_by_correction(seq, rows => rows.visit.corrections[1].was.cash_meter = 0),
+    rule_broken_by_correction(seq, rows => rows.visit.corrections.truncate(1)),
+    rule_broken_by_correction(seq, rows => rows.machine.cash_meter = 0),
+    rule_broken_by_correction(seq, rows => rows.machine.was_reset = true),
+    rule_broken_by_correction(seq, rows => { _ = rows.machine.cash.collect(5, has_seal: false) }),
+    rule_broken_by_correction(1, rows => if edit rows.next is some(next) { next.cash_meter += 1 }),
+    rule_broken_by_correction(1, rows => if edit rows.next is some(next) {
       next.follows_reset = true
     }),
   ] {
@@ -377,7 +375,7 @@ test "the rules refuse a correction that rewrites the record, or is worked out w
 test "the rules refuse a correction that isn't counted, or cash that changes bags without one" {
   before = with_visits(["S1", "S2"])
   uncounted = rule_broken_by(before, state => {
-    _ = state.correct_visit("a", amendment(1, 130))
+    _ = state.correct_visit("a", sent_correction(1, 130))
     state.corrections_made = 0
   })
 

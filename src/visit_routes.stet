@@ -4,7 +4,7 @@ import server/http { Later, Request, Response }
 import server/verbs { Verbs }
 import ./bodies { valid }
 import ./callers { Allowed, Drivers, Managers, ManagersAndDrivers }
-import ./corrections { Amendment }
+import ./corrections { SentCorrection }
 import ./machines { Machine }
 import ./refusals { Refusal, as_error }
 import ./slots { Outcome, Refill }
@@ -165,7 +165,7 @@ fn correct(
   note = valid(Note.of(bodies.text(doc.root(), "note")))
   machine_id = id.read()
   number = seq_named(seq.read()) else fail Refusal.not_found.error()
-  sent = Amendment { seq: number, cash_meter, refills, manager: caller.by.id, note }
+  sent = SentCorrection { seq: number, cash_meter, refills, manager: caller.by.id, note }
   database.write(request, caller.by, (state, _) => as_error(() => {
     visit = state.correct_visit(machine_id, sent)
     http.json_of(200, answer(machine_id, state.machine(machine_id), number, visit))
