@@ -7,40 +7,26 @@ import ./machines { Machine, Products, Slot }
 import ./meters
 import ./refusals { Refusal }
 import ./slots { Outcome, Refill }
-import ./values { CashMeter, Id, Note, Seq, cash_wrap, item_wrap }
-import ./visits { Correction, Figures, Line, Submission, Visit }
+import ./values { CashMeter, Note, Seq, cash_wrap, item_wrap }
+import ./visits { Correction, Figures, Line, SentFigures, Submission, Visit }
 
 // What a manager sends, for the visit with this seq.
-pub data SentCorrection {
-  seq: Seq,
-  cash_meter: CashMeter,
-  refills: Map<Id, Refill>,
-  manager: Text,
-  note: Note,
-}
+pub data SentCorrection { seq: Seq, figures: SentFigures, manager: Text, note: Note }
 
 // The rows that correcting a visit can change, apart from bags: the visit, its machine and the next
 // visit. No later one is measured from its figures.
 pub data AffectedRows { machine: Machine, visit: Visit, next: Visit? }
 
-// Whether a visit has just the figures that were sent, with each slot's under its own name.
-pub spec fn has_figures(visit: Visit, sent: SentCorrection, machine: Machine) -> Bool {
-  visit.cash_meter == sent.cash_meter
-    and sent.refills.size == machine.slots.size
-    and visit.lines.size == machine.slots.size
-    and every at, slot in machine.slots { sent.refills.get(slot.slot) == visit.lines[at].refill }
-}
-
 // Whether a visit has the figures that were sent, and its last correction is signed as they were.
 pub spec fn has_correction(visit: Visit, sent: SentCorrection, machine: Machine) -> Bool {
-  has_figures(visit, sent, machine)
+  visits.has_figures(visit, sent.figures, machine)
     and visit.corrections.last() is some(last)
     and last.manager == sent.manager
     and last.note == sent.note
 }
 
 // Whether R14 allows these figures, apart from what they do to bags.
-pub spec fn AffectedRows.may_take(self, sent: SentCorrection) -> Bool {
+pub spec fn AffectedRows.may_take(self, sent: SentFigures) -> Bool {
   may_replace(sent, @visit, @machine)
     and if @next is some(next) {
       correction_rules.is_reset_between(@visit, next) or may_precede(sent, next, @machine)
@@ -48,7 +34,7 @@ pub spec fn AffectedRows.may_take(self, sent: SentCorrection) -> Bool {
 }
 
 // Whether the new figures pass R2, R3 and R5, measured from where the visit started.
-spec fn may_replace(sent: SentCorrection, visit: Visit, machine: Machine) -> Bool {
+spec fn may_replace(sent: SentFigures, visit: Visit, machine: Machine) -> Bool {
   machine.is_named_once_by(sent.refills)
     and (visit.metered + sent.cash_meter - visit.cash_meter).floor_mod(100_000_000) < 50_000_000
     and every at, slot in machine.slots {
@@ -64,7 +50,7 @@ spec fn may_replace_line(refill: Refill, was: Line, slot: Slot) -> Bool {
 }
 
 // Whether the next visit's advances pass R2, measured from the new readings.
-spec fn may_precede(sent: SentCorrection, next: Visit, machine: Machine) -> Bool {
+spec fn may_precede(sent: SentFigures, next: Visit, machine: Machine) -> Bool {
   (next.cash_meter - sent.cash_meter).floor_mod(100_000_000) < 50_000_000
     and every at, slot in machine.slots {
       sent.refills.get(slot.slot) is some(refill)
@@ -123,14 +109,14 @@ fn is_reset_since(visit: Visit, later: Machine) -> Bool {
 fn correct_figures(was: Visit, machine: Machine, sent: SentCorrection) -> Visit {
   proved require was.lines.size == machine.slots.size
   claim if succeeds { correction_rules.allows_visit(result, was) }
-  claim succeeds == may_replace(sent, was, machine)
+  claim succeeds == may_replace(sent.figures, was, machine)
   claim if succeeds { has_correction(result, sent, machine) }
   claim if succeeds {
     every at, line in result.lines { line.outcome.stock <= machine.slots[at].capacity }
   }
 
-  SentCorrection { seq, cash_meter, refills, manager, note } = sent
-  resent = Submission { seq, cash_meter, seal: was.seal, refills }
+  SentCorrection { seq, figures, manager, note } = sent
+  resent = Submission { seq, seal: was.seal, figures }
   corrections = was.corrections + [Correction { manager, note, was: was.figures() }]
   start = just_before(was, machine)
   visit = visits.assess(start, resent)
@@ -225,8 +211,8 @@ fn carry_over(edit machine: Machine, visit: Visit, was_reset: Bool) {
 // change in metered cash is left for the caller to put in a bag or in the machine.
 pub fn AffectedRows.corrected_by(self, sent: SentCorrection) -> AffectedRows? {
   require @are_linked()
-  claim (succeeds and result is none) == has_figures(@visit, sent, @machine)
-  claim succeeds == (has_figures(@visit, sent, @machine) or @may_take(sent))
+  claim (succeeds and result is none) == visits.has_figures(@visit, sent.figures, @machine)
+  claim succeeds == (visits.has_figures(@visit, sent.figures, @machine) or @may_take(sent.figures))
   claim if succeeds and result is some(rows) { rows.have_outline_of(self) }
   claim if succeeds and result is some(rows) { has_correction(rows.visit, sent, @machine) }
   claim if succeeds and result is some(rows) { correction_rules.allows(rows, self) }
@@ -234,8 +220,7 @@ pub fn AffectedRows.corrected_by(self, sent: SentCorrection) -> AffectedRows? {
     visits.unaccounted(rows.machine) == visits.unaccounted(@machine)
   }
 
-  refills = @machine.in_slot_order(sent.refills) else fail Refusal.slot_mismatch
-  figures = Figures { cash_meter: sent.cash_meter, refills }
+  figures = sent.figures.in_order_of(@machine) else fail Refusal.slot_mismatch
   if figures == @visit.figures() { return none }
 
   next = @next else return @with_last_corrected(sent)
@@ -246,7 +231,7 @@ pub fn AffectedRows.corrected_by(self, sent: SentCorrection) -> AffectedRows? {
 // may happen to be the reset's.
 fn AffectedRows.with_last_corrected(self, sent: SentCorrection) -> AffectedRows {
   proved require @are_linked(), @next is none
-  claim succeeds == @may_take(sent)
+  claim succeeds == @may_take(sent.figures)
   claim if succeeds { result.have_outline_of(self) }
   claim if succeeds { has_correction(result.visit, sent, @machine) }
   claim if succeeds { correction_rules.allows(result, self) }
@@ -271,10 +256,10 @@ fn AffectedRows.with_earlier_corrected(
   old_next: Visit,
 ) -> AffectedRows {
   proved require @are_linked(), @next == old_next
-  proved require figures.cash_meter == sent.cash_meter,
+  proved require figures.cash_meter == sent.figures.cash_meter,
     figures.refills.size == @machine.slots.size,
-    every at, slot in @machine.slots { sent.refills.get(slot.slot) == figures.refills[at] }
-  claim succeeds == @may_take(sent)
+    every at, slot in @machine.slots { sent.figures.refills.get(slot.slot) == figures.refills[at] }
+  claim succeeds == @may_take(sent.figures)
   claim if succeeds { result.have_outline_of(self) }
   claim if succeeds { has_correction(result.visit, sent, @machine) }
   claim if succeeds { correction_rules.allows(result, self) }

@@ -1,15 +1,16 @@
 import ./machines { Setup }
-import ./values { ItemMeter, Items }
+import ./values { Id, ItemMeter, Items }
 
 // The figures of a visit to a machine with one slot, which holds 20.
 data Sent { cents: CashMeter, meter: ItemMeter, found: Items = 5, added: Items = 0 }
 
-fn Sent.refills(self) -> Map<Id, Refill> {
-  Map.of_pairs([(Id("A"), Refill { meter: @meter, found: @found, removed: 0, added: @added })])
+fn Sent.figures(self) -> SentFigures {
+  refill = Refill { meter: @meter, found: @found, removed: 0, added: @added }
+  SentFigures { cash_meter: @cents, refills: Map.of_pairs([(Id("A"), refill)]) }
 }
 
 fn book(edit machine: Machine, sent: Sent) -> Visit {
-  submission = Submission { seq: 1, cash_meter: sent.cents, seal: none, refills: sent.refills() }
+  submission = Submission { seq: 1, seal: none, figures: sent.figures() }
   visit = visits.assess(machine, submission)
   _ = visit.apply_to(edit machine)
   visit
@@ -27,14 +28,7 @@ fn rows_of(first: Sent, reset: Sent?, second: Sent?) -> AffectedRows {
 }
 
 fn AffectedRows.with_figures(self, sent: Sent) -> AffectedRows {
-  correction = SentCorrection {
-    seq: 1,
-    cash_meter: sent.cents,
-    refills: sent.refills(),
-    manager: "meg",
-    note: "typo",
-  }
-
+  correction = SentCorrection { seq: 1, figures: sent.figures(), manager: "meg", note: "typo" }
   @corrected_by(correction) else self
 }
 

@@ -229,7 +229,7 @@ pub fn State.add_visit(edit self, id: Str, sent: Submission, caps: Caps = Caps {
     == ((old @machines).row(id) is some(was)
       and sent.seq == was.seq + 1
       and (if sent.seal is some(seal) { (old @bags).row(seal) is none })
-      and visits.is_valid_for(sent, was)
+      and visits.is_valid_for(sent.figures, was)
       and sent.seq <= caps.visits_per_machine
       and (old @visits).count_in(:all) < caps.visits)
   claim if succeeds {
@@ -286,24 +286,28 @@ pub fn State.correct_visit(
 ) -> Visit {
   // Repeating the current figures is always accepted, and changes nothing.
   claim if (old self).stored_rows(id, sent.seq) is some(was)
-      and corrections.has_figures(was.visit, sent, was.machine) {
+      and visits.has_figures(was.visit, sent.figures, was.machine) {
     succeeds and result == was.visit and identical(self, old self)
   }
 
   // Other figures are refused unless they're valid and there's room, and then only for a closed
   // bag.
   claim if (old self).stored_rows(id, sent.seq) is some(was)
-      and not corrections.has_figures(was.visit, sent, was.machine) {
+      and not visits.has_figures(was.visit, sent.figures, was.machine) {
     has_room = was.visit.corrections.size < caps.corrections_per_visit
       and old @corrections_made < caps.corrections
-    if was.may_take(sent) and has_room { succeeds or fails Refusal.bag_closed } else { fails }
+    if was.may_take(sent.figures) and has_room {
+      succeeds or fails Refusal.bag_closed
+    } else {
+      fails
+    }
   }
 
   claim if fails Refusal.bag_closed { (old self).has_closed_bag_from(id, sent.seq) }
   claim if succeeds {
     (old self).stored_rows(id, sent.seq) is some(was)
       and @visits.row((id, sent.seq)) == result
-      and corrections.has_figures(result, sent, was.machine)
+      and visits.has_figures(result, sent.figures, was.machine)
       and (result == was.visit or corrections.has_correction(result, sent, was.machine))
       and @machines.differs_only_at(old @machines, id)
   }
@@ -316,7 +320,7 @@ pub fn State.correct_visit(
   rows = was.corrected_by(sent) else return was.visit
 
   // This one shortens the search too.
-  prove was.may_take(sent) and not corrections.has_figures(was.visit, sent, was.machine)
+  prove was.may_take(sent.figures) and not visits.has_figures(was.visit, sent.figures, was.machine)
 
   // Changes that go into one bag are added up first, since a closed bag allows those that cancel.
   own_cents = rows.visit.metered - was.visit.metered

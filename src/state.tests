@@ -2,6 +2,7 @@ import ./coins { CoinNumber, Pile }
 import ./machines { Slot }
 import ./slots { Outcome, Refill }
 import ./values { Seq, Tolerance }
+import ./visits { SentFigures }
 
 fn machine_of(driver: Str) -> Setup {
   slot = Slot { slot: "A", capacity: 10, stock: 5, meter: 0 }
@@ -23,9 +24,13 @@ test "machines are capped in all and for each driver" {
   expect state.assign("c", "dan", true, caps).driver == "dan"
 }
 
-fn submission(seq: Seq, seal: Id? = none) -> Submission {
+fn figures_with(cash_meter: CashMeter) -> SentFigures {
   refill = Refill { meter: 0, found: 5, removed: 0, added: 0 }
-  Submission { seq, cash_meter: 100, seal, refills: Map.of_pairs([(Id("A"), refill)]) }
+  SentFigures { cash_meter, refills: Map.of_pairs([(Id("A"), refill)]) }
+}
+
+fn submission(seq: Seq, seal: Id? = none, cash_meter: CashMeter = 100) -> Submission {
+  Submission { seq, seal, figures: figures_with(cash_meter) }
 }
 
 test "visits are capped in all and for each machine, after every other check" {
@@ -37,7 +42,7 @@ test "visits are capped in all and for each machine, after every other check" {
   _ = state.add_visit("b", submission(1), caps)
   expect state.add_visit("b", submission(2), caps) fails Refusal.limit
 
-  misread = Submission { ..submission(2), cash_meter: 99 }
+  misread = submission(2, cash_meter: 99)
   expect state.add_visit("b", misread, caps) fails Refusal.bad_meter
   expect state.visit_repeated_by("a", submission(2)) is not none
 }
@@ -269,7 +274,7 @@ test "the caps are the spec's, and no table has a lower one of its own" {
 }
 
 fn sent_correction(seq: Seq, cash_meter: CashMeter) -> SentCorrection {
-  SentCorrection { seq, cash_meter, refills: submission(seq).refills, manager: "meg", note: "typo" }
+  SentCorrection { seq, figures: figures_with(cash_meter), manager: "meg", note: "typo" }
 }
 
 // Machine a, with a visit for each of these seals. Each metered 100.
@@ -277,7 +282,7 @@ fn with_visits(seals: [Id?]) -> State {
   var state = State {}
   _ = state.add_machine("a", machine_of("dan"), true)
   for at, seal in seals {
-    _ = state.add_visit("a", Submission { ..submission(at + 1, seal), cash_meter: 100 * (at + 1) })
+    _ = state.add_visit("a", submission(at + 1, seal, cash_meter: 100 * (at + 1)))
   }
 
   state

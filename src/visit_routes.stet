@@ -9,8 +9,8 @@ import ./machines { Machine }
 import ./refusals { Refusal, as_error }
 import ./slots { Outcome, Refill }
 import ./state { State, database }
-import ./values { CashMeter, Id, ItemMeter, Items, Note, Seq }
-import ./visits { Correction, Line, Submission, Visit }
+import ./values { CashMeter, ItemMeter, Items, Note, Seq }
+import ./visits { Correction, Line, SentFigures, Submission, Visit }
 
 pub fn add_routes(edit router: http.Router<Text>) {
   router.write("POST /machines/:id/visits", submit)
@@ -81,13 +81,16 @@ fn line_answer(slot: Str, line: Line) -> LineAnswer {
 
 const refill_fields = ["slot", "meter", "found", "removed", "added"]
 
-fn read_refills(sent: Node) -> Map<Id, Refill> {
-  bodies.slots(sent, (_, slot) => Refill {
-    meter: valid(ItemMeter.of(bodies.int(slot, "meter"))),
-    found: valid(Items.of(bodies.int(slot, "found"))),
-    removed: valid(Items.of(bodies.int(slot, "removed"))),
-    added: valid(Items.of(bodies.int(slot, "added"))),
-  })
+fn read_figures(sent: Node) -> SentFigures {
+  SentFigures {
+    cash_meter: valid(CashMeter.of(bodies.int(sent, "cashMeter"))),
+    refills: bodies.slots(sent, (_, slot) => Refill {
+      meter: valid(ItemMeter.of(bodies.int(slot, "meter"))),
+      found: valid(Items.of(bodies.int(slot, "found"))),
+      removed: valid(Items.of(bodies.int(slot, "removed"))),
+      added: valid(Items.of(bodies.int(slot, "added"))),
+    }),
+  }
 }
 
 fn read_submission(body: http.Body) -> Submission {
@@ -95,9 +98,8 @@ fn read_submission(body: http.Body) -> Submission {
   sent = doc.root()
   Submission {
     seq: valid(Seq.of(bodies.int(sent, "seq"))),
-    cash_meter: valid(CashMeter.of(bodies.int(sent, "cashMeter"))),
     seal: if bodies.field(sent, "seal").has_value() { bodies.id(sent, "seal") } else { none },
-    refills: read_refills(sent),
+    figures: read_figures(sent),
   }
 }
 
@@ -160,12 +162,11 @@ fn correct(
   claim before State.correct_visit(caps: caps) { caps.are_as_specified() }
 
   doc = bodies.parse(body, ["cashMeter", "slots", "note"], slot_fields: refill_fields)
-  cash_meter = valid(CashMeter.of(bodies.int(doc.root(), "cashMeter")))
-  refills = read_refills(doc.root())
+  figures = read_figures(doc.root())
   note = valid(Note.of(bodies.text(doc.root(), "note")))
   machine_id = id.read()
   number = seq_named(seq.read()) else fail Refusal.not_found.error()
-  sent = SentCorrection { seq: number, cash_meter, refills, manager: caller.by.id, note }
+  sent = SentCorrection { seq: number, figures, manager: caller.by.id, note }
   database.write(request, caller.by, (state, _) => as_error(() => {
     visit = state.correct_visit(machine_id, sent)
     http.json_of(200, answer(machine_id, state.machine(machine_id), number, visit))

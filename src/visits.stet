@@ -5,13 +5,16 @@ import ./refusals { Refusal }
 import ./slots { Outcome, Refill }
 import ./values { CashMeter, Id, Note, Seq, cash_wrap, item_wrap }
 
-// What a driver sends.
-pub data Submission { seq: Seq, cash_meter: CashMeter, seal: Id?, refills: Map<Id, Refill> }
-
-pub data Line { refill: Refill, outcome: Outcome }
-
 // The numbers that a driver read and counted, with the slots in the machine's order.
 pub data Figures { cash_meter: CashMeter, refills: List<Refill> }
+
+// The same numbers as a driver or a manager sends them, with each slot's under its name.
+pub data SentFigures { cash_meter: CashMeter, refills: Map<Id, Refill> }
+
+// What a driver sends.
+pub data Submission { seq: Seq, seal: Id?, figures: SentFigures }
+
+pub data Line { refill: Refill, outcome: Outcome }
 
 // The record of a manager's correction, with the figures that it replaced (R16).
 pub data Correction { manager: Text, note: Note, was: Figures }
@@ -30,13 +33,18 @@ pub fn Visit.figures(self) -> Figures {
   Figures { cash_meter: @cash_meter, refills: @lines.map(line => line.refill) }
 }
 
+// Returns none unless these name each of the machine's slots exactly once (R3).
+pub fn SentFigures.in_order_of(self, machine: Machine) -> Figures? {
+  Figures { cash_meter: @cash_meter, refills: try machine.in_slot_order(@refills) }
+}
+
 spec fn accounts_for(line: Line, slot: Slot) -> Bool {
   slot.stock + line.refill.added - line.refill.removed - line.outcome.sold - line.outcome.missing
     == line.outcome.stock
 }
 
-// Whether a submission passes R2, R3 and R5.
-pub spec fn is_valid_for(sent: Submission, machine: Machine) -> Bool {
+// Whether a new visit's figures pass R2, R3 and R5.
+pub spec fn is_valid_for(sent: SentFigures, machine: Machine) -> Bool {
   machine.is_named_once_by(sent.refills)
     and (sent.cash_meter - machine.cash_meter).floor_mod(100_000_000) < 50_000_000
     and every slot in machine.slots {
@@ -50,29 +58,33 @@ spec fn suits(refill: Refill, slot: Slot) -> Bool {
     and refill.found - refill.removed + refill.added <= slot.capacity
 }
 
-// Whether a visit has just the fields that were sent, with each slot's under its own name.
-pub spec fn records(visit: Visit, sent: Submission, machine: Machine) -> Bool {
+// Whether a visit has just the figures that were sent, with each slot's under its own name.
+pub spec fn has_figures(visit: Visit, sent: SentFigures, machine: Machine) -> Bool {
   visit.cash_meter == sent.cash_meter
-    and visit.seal == sent.seal
     and sent.refills.size == machine.slots.size
     and visit.lines.size == machine.slots.size
     and every at, slot in machine.slots { sent.refills.get(slot.slot) == visit.lines[at].refill }
+}
+
+// Whether a visit has just the seal and the figures that were sent.
+pub spec fn records(visit: Visit, sent: Submission, machine: Machine) -> Bool {
+  visit.seal == sent.seal and has_figures(visit, sent.figures, machine)
 }
 
 // Whether `sent` is what the driver first sent for this visit, whatever has been corrected since.
 pub spec fn was_first_sent_as(visit: Visit, sent: Submission, machine: Machine) -> Bool {
   if visit.corrections.is_empty() { return records(visit, sent, machine) }
   first = visit.corrections[0].was
-  first.cash_meter == sent.cash_meter
+  first.cash_meter == sent.figures.cash_meter
     and visit.seal == sent.seal
-    and sent.refills.size == machine.slots.size
+    and sent.figures.refills.size == machine.slots.size
     and first.refills.size == machine.slots.size
-    and every at, slot in machine.slots { sent.refills.get(slot.slot) == first.refills[at] }
+    and every at, slot in machine.slots { sent.figures.refills.get(slot.slot) == first.refills[at] }
 }
 
 // Works out what a submission comes to, or refuses it.
 pub fn assess(machine: Machine, sent: Submission) -> Visit {
-  claim succeeds == is_valid_for(sent, machine)
+  claim succeeds == is_valid_for(sent.figures, machine)
   claim if succeeds { records(result, sent, machine) }
   claim if succeeds {
     result.lines.size == machine.slots.size
@@ -90,11 +102,11 @@ pub fn assess(machine: Machine, sent: Submission) -> Visit {
     }
   }
 
-  refills = machine.in_slot_order(sent.refills) else fail Refusal.slot_mismatch
+  Figures { cash_meter, refills } =
+    sent.figures.in_order_of(machine) else fail Refusal.slot_mismatch
 
   // A misread meter is reported before bad stock, whichever slot has it.
-  metered =
-    meters.advance(machine.cash_meter, sent.cash_meter, cash_wrap) else fail Refusal.bad_meter
+  metered = meters.advance(machine.cash_meter, cash_meter, cash_wrap) else fail Refusal.bad_meter
   for at, slot in machine.slots {
     if meters.advance(slot.meter, refills[at].meter, item_wrap) is none { fail Refusal.bad_meter }
   }
@@ -107,7 +119,7 @@ pub fn assess(machine: Machine, sent: Submission) -> Visit {
 
   Visit {
     driver: machine.driver,
-    cash_meter: sent.cash_meter,
+    cash_meter,
     seal: sent.seal,
     metered,
     lines,
@@ -174,7 +186,5 @@ pub fn Visit.is_repeated_by(self, sent: Submission, machine: Machine) -> Bool {
   claim result == was_first_sent_as(self, sent, machine)
 
   first = @corrections.first()?.was else @figures()
-  sent.cash_meter == first.cash_meter
-    and sent.seal == @seal
-    and machine.in_slot_order(sent.refills) == some(first.refills)
+  sent.seal == @seal and sent.figures.in_order_of(machine) == some(first)
 }

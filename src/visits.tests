@@ -16,8 +16,9 @@ fn two_slots() -> Machine {
 const refill_a = Refill { meter: 103, found: 4, removed: 1, added: 2 }
 const refill_b = Refill { meter: 1, found: 6, removed: 0, added: 4 }
 
-fn submission(refills: [(Id, Refill)]) -> Submission {
-  Submission { seq: 1, cash_meter: 500, seal: "S1", refills: Map.of_pairs(refills) }
+fn submission(refills: [(Id, Refill)], cash_meter: CashMeter = 500) -> Submission {
+  figures = SentFigures { cash_meter, refills: Map.of_pairs(refills) }
+  Submission { seq: 1, seal: "S1", figures }
 }
 
 test "a visit's readings and stocks become the machine's, and are added to its totals" {
@@ -36,9 +37,9 @@ test "the slots are checked, then every meter, and then the stock" {
   expect assess(two_slots(), submission([("A", misread)])) fails Refusal.slot_mismatch
   expect assess(two_slots(), submission([("B", overfull), ("A", misread)])) fails Refusal.bad_meter
 
-  sent = submission([("B", overfull), ("A", refill_a)])
-  expect assess(two_slots(), Submission { ..sent, cash_meter: 49_999_900 }) fails Refusal.bad_meter
-  expect assess(two_slots(), Submission { ..sent, cash_meter: 49_999_899 }) fails Refusal.bad_stock
+  refills = [(Id("B"), overfull), (Id("A"), refill_a)]
+  expect assess(two_slots(), submission(refills, 49_999_900)) fails Refusal.bad_meter
+  expect assess(two_slots(), submission(refills, 49_999_899)) fails Refusal.bad_stock
 }
 
 test "a repeat has the same fields, with its slots in any order" {
@@ -47,7 +48,7 @@ test "a repeat has the same fields, with its slots in any order" {
   expect visit.is_repeated_by(submission([("B", refill_b), ("A", refill_a)]), two_slots())
   for other in [
     Submission { ..sent, seal: none },
-    Submission { ..sent, cash_meter: 501 },
+    submission([("A", refill_a), ("B", refill_b)], 501),
     submission([("A", refill_b), ("B", refill_a)]),
     submission([("A", refill_a)]),
     submission([("A", refill_a), ("B", refill_b), ("C", refill_b)]),
@@ -57,9 +58,8 @@ test "a repeat has the same fields, with its slots in any order" {
 }
 
 test "only what the driver first sent repeats a corrected visit" {
-  sent = [500, 600, 700].map(cents => Submission {
-    ..submission([("A", Refill { ..refill_a, meter: cents }), ("B", refill_b)]),
-    cash_meter: cents,
+  sent = [500, 600, 700].map(cents => {
+    submission([("A", Refill { ..refill_a, meter: cents }), ("B", refill_b)], cents)
   })
 
   var visit = assess(two_slots(), sent[2])
