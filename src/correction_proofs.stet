@@ -1,12 +1,40 @@
-// The terms and lemmas that only the proofs in corrections.stet use.
+// The terms and lemmas that only the proofs in corrections.stet use. None of it runs. A term
+// named `f_gives` says what the function `f` there gives.
 part of corrections
 
-spec fn starts_from(line: Line, slot: Slot) -> Bool {
+spec fn previous_slot_gives(slot: Slot, line: Line) -> Bool {
   slot.meter == (line.refill.meter - line.outcome.sold).floor_mod(1_000_000)
     and slot.stock == line.outcome.missing + line.outcome.sold + line.refill.found
 }
 
-spec fn is_remeasured(line: Line, was: Line, previous: Refill, follows_reset: Bool) -> Bool {
+spec fn AffectedRows.show_a_reset(self) -> Bool {
+  if @next is some(next) { return correction_rules.is_reset_between(@visit, next) }
+  @machine.was_reset
+    or @machine.cash_meter != @visit.cash_meter
+    or any at, slot in @machine.slots { slot.meter != @visit.lines[at].refill.meter }
+}
+
+spec fn carry_over_gives(machine: Machine, was: Machine, visit: Visit, was_reset: Bool) -> Bool {
+  machine.was_reset == was_reset
+    and machine.cash_meter == (if was_reset { was.cash_meter } else { visit.cash_meter })
+    and machine.slots.size == was.slots.size == visit.lines.size
+    and every at, slot in was.slots {
+      meter = if was_reset { slot.meter } else { visit.lines[at].refill.meter }
+      machine.slots[at] == Slot { ..slot, meter, stock: visit.lines[at].outcome.stock }
+    }
+}
+
+spec fn remeasure_gives(next: Visit, was: Visit, previous: Figures, follows_reset: Bool) -> Bool {
+  advance = (was.cash_meter - previous.cash_meter).floor_mod(100_000_000)
+  metered = if follows_reset { was.metered } else { advance }
+  next == Visit { ..was, metered, follows_reset, lines: next.lines }
+    and next.lines.size == was.lines.size == previous.refills.size
+    and every at, line in next.lines {
+      remeasure_gives_line(line, was.lines[at], previous.refills[at], follows_reset)
+    }
+}
+
+spec fn remeasure_gives_line(line: Line, was: Line, previous: Refill, follows_reset: Bool) -> Bool {
   advance = (line.refill.meter - previous.meter).floor_mod(1_000_000)
   line.refill == was.refill
     and line.outcome.stock == was.outcome.stock
@@ -15,7 +43,7 @@ spec fn is_remeasured(line: Line, was: Line, previous: Refill, follows_reset: Bo
       == previous.found - previous.removed + previous.added
 }
 
-spec fn has_swapped(totals: Products, earlier: Products, was: [Line], lines: [Line]) -> Bool {
+spec fn rebook_gives(totals: Products, earlier: Products, was: [Line], lines: [Line]) -> Bool {
   totals.opening == earlier.opening
     and totals.added - lines.sum(line => line.refill.added)
       == earlier.added - was.sum(line => line.refill.added)
@@ -27,16 +55,17 @@ spec fn has_swapped(totals: Products, earlier: Products, was: [Line], lines: [Li
       == earlier.missing - was.sum(line => line.outcome.missing)
 }
 
-// How many items these totals, or these lines, leave in the machine.
-spec fn net(totals: Products) -> Int {
-  totals.added - totals.removed - totals.sold - totals.missing
-}
-
+// How many items this line, or these lines, leave in the machine.
 spec fn left_by(line: Line) -> Int {
   line.refill.added - line.refill.removed - line.outcome.sold - line.outcome.missing
 }
 
-spec fn net_of(lines: [Line]) -> Int { lines.sum(line => left_by(line)) }
+spec fn net_of(lines: [Line]) -> Int {
+  lines.sum(line => line.refill.added)
+    - lines.sum(line => line.refill.removed)
+    - lines.sum(line => line.outcome.sold)
+    - lines.sum(line => line.outcome.missing)
+}
 
 spec fn fits_in_place_of(slot: Slot, was: Slot) -> Bool {
   slot.slot == was.slot

@@ -1,5 +1,6 @@
 import ./machines { Setup }
 import ./values { Id, ItemMeter, Items }
+import ./visits { Submission }
 
 // The figures of a visit to a machine with one slot, which holds 20.
 data Sent { cents: CashMeter, meter: ItemMeter, found: Items = 5, added: Items = 0 }

@@ -66,6 +66,13 @@ pub spec fn has_figures(visit: Visit, sent: SentFigures, machine: Machine) -> Bo
     and every at, slot in machine.slots { sent.refills.get(slot.slot) == visit.lines[at].refill }
 }
 
+// The same, for figures that are in the machine's order.
+pub spec fn has_ordered_figures(visit: Visit, figures: Figures) -> Bool {
+  visit.cash_meter == figures.cash_meter
+    and visit.lines.size == figures.refills.size
+    and every at, line in visit.lines { line.refill == figures.refills[at] }
+}
+
 // Whether a visit has just the seal and the figures that were sent.
 pub spec fn records(visit: Visit, sent: Submission, machine: Machine) -> Bool {
   visit.seal == sent.seal and has_figures(visit, sent.figures, machine)
@@ -86,6 +93,18 @@ pub spec fn was_first_sent_as(visit: Visit, sent: Submission, machine: Machine) 
 pub fn assess(machine: Machine, sent: Submission) -> Visit {
   claim succeeds == is_valid_for(sent.figures, machine)
   claim if succeeds { records(result, sent, machine) }
+
+  figures = sent.figures.in_order_of(machine) else fail Refusal.slot_mismatch
+  work_out(machine, figures, sent.seal)
+}
+
+// The same, for figures that are in the machine's order.
+pub fn work_out(machine: Machine, figures: Figures, seal: Id?) -> Visit {
+  proved require figures.refills.size == machine.slots.size
+  claim succeeds
+    == ((figures.cash_meter - machine.cash_meter).floor_mod(100_000_000) < 50_000_000
+      and every at, slot in machine.slots { suits(figures.refills[at], slot) })
+  claim if succeeds { result.seal == seal and has_ordered_figures(result, figures) }
   claim if succeeds {
     result.lines.size == machine.slots.size
       and every at, line in result.lines { accounts_for(line, machine.slots[at]) }
@@ -102,8 +121,7 @@ pub fn assess(machine: Machine, sent: Submission) -> Visit {
     }
   }
 
-  Figures { cash_meter, refills } =
-    sent.figures.in_order_of(machine) else fail Refusal.slot_mismatch
+  Figures { cash_meter, refills } = figures
 
   // A misread meter is reported before bad stock, whichever slot has it.
   metered = meters.advance(machine.cash_meter, cash_meter, cash_wrap) else fail Refusal.bad_meter
@@ -120,7 +138,7 @@ pub fn assess(machine: Machine, sent: Submission) -> Visit {
   Visit {
     driver: machine.driver,
     cash_meter,
-    seal: sent.seal,
+    seal,
     metered,
     lines,
     follows_reset: machine.was_reset,
