@@ -103,10 +103,3 @@ pub fn Bag.move_expected(edit self, cents: Int) {
   if @is_closed() { fail Refusal.bag_closed }
   @expected += cents
 }
-
-// Whether this bag may be stored in place of `earlier` (R10 and R11).
-pub fn Bag.may_follow(self, earlier: Bag) -> Bool {
-  if earlier.is_closed() { return self == earlier }
-  (@seal, @machine, @seq) == (earlier.seal, earlier.machine, earlier.seq)
-    and @counts.first_items(earlier.counts.size) == earlier.counts
-}

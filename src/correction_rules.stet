@@ -1,7 +1,7 @@
-// What rules.stet requires of a correction. It's written out again from R15 and R16, so that a slip
-// in corrections.stet can't change the rule too. Each `allows` function takes rows as they are
-// after the change, and as they were. Stored figures are added up as i128s, since a proof has to
-// allow for any Int there.
+// What visit_rules.stet requires of a correction. It's written out again from R15 and R16, so that
+// a slip in corrections.stet can't change the rule too. Each `allows` function takes rows as they
+// are after the change, and as they were. Stored figures are added up as i128s, since a proof has
+// to allow for any Int there.
 import ./cash { Cash }
 import ./corrections { AffectedRows }
 import ./machines { Machine }

@@ -1,5 +1,5 @@
 // The stored data, and the changes that can be made to it. Each has to keep rules.stet.
-part rules
+part rules, visit_rules, machine_rules, bag_rules
 
 import server/saved_state { Tx }
 import server/store

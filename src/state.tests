@@ -92,8 +92,15 @@ test "the rules refuse a change that rewrites history" {
 test "the rules refuse a visit without a new bag of its own" {
   before = with_counted_bag()
   for seal in [Id("S1"), Id("S2")] {
-    visit = visits.assess(before.machine("a"), submission(2, seal))
-    expect rule_broken_by(before, state => state.visits.insert(("a", 2), visit)).contains("seal")
+    var machine = before.machine("a")
+    visit = visits.assess(machine, submission(2, seal))
+    _ = visit.apply_to(edit machine)
+    broken = rule_broken_by(before, state => {
+      state.machines.put("a", machine)
+      state.visits.insert(("a", 2), visit)
+    })
+
+    expect broken.contains("seal")
   }
 }
 
