@@ -6,15 +6,16 @@ import json { Node }
 import server/http { Later, Request, Response }
 import server/saved_state { Database, Store }
 import server/verbs { Verbs }
+import ./bag_lists { Reader, Wanted }
 import ./bag_views { BagView }
-import ./bags { Bag, BagState, Count }
+import ./bags { Bag, Count }
 import ./bodies { valid }
 import ./callers { Allowed, Counters, Managers, ManagersAndCounters }
 import ./coins { CoinNumber, CoinValue, Coins, Pile }
 import ./lists { Page }
 import ./refusals { Refusal, as_error }
 import ./state { State, database }
-import ./values { Amount, Id, Note }
+import ./values { Amount, Note }
 
 pub fn add_routes(edit router: http.Router<Text>) {
   router.read("GET /bags", list)
@@ -60,9 +61,6 @@ fn show(caller: Allowed<ManagersAndCounters>, request: Request, seal: Str) -> Ba
   })
 }
 
-data Wanted { after: Id?, state: BagState?, machine: Id? }
-Wanted is http.Query { null_is_none = false }
-
 fn list(caller: Allowed<ManagersAndCounters>, request: Request, wanted: Wanted) -> Page<BagView> {
   claim never uses Store except [Database.read]
   claim Database.read.calls.size <= 1
@@ -70,7 +68,6 @@ fn list(caller: Allowed<ManagersAndCounters>, request: Request, wanted: Wanted) 
     last Database<State>.read<Page<BagView>> returned page and identical(result, page)
   }
 
-  after: Str = wanted.after else ""
   database.read(request, state => {
     claim succeeds and every item in result.items {
       any seal: Text {
@@ -81,7 +78,8 @@ fn list(caller: Allowed<ManagersAndCounters>, request: Request, wanted: Wanted) 
     // Without a filter, no bag is skipped, whatever it holds.
     claim if succeeds and wanted.state is none and wanted.machine is none {
       every seal: Text {
-        if state.bags.row(seal) is some(bag) and after < seal <= (result.next else seal) {
+        if state.bags.row(seal) is some(bag)
+            and (wanted.after else "") < seal <= (result.next else seal) {
           any item in result.items { is_seen_by(item, caller, bag) }
         }
       }
@@ -93,18 +91,8 @@ fn list(caller: Allowed<ManagersAndCounters>, request: Request, wanted: Wanted) 
       every item in result.items { item.machine == id }
     }
 
-    rows = if wanted.machine is some(id) {
-      states = BagState.all.filter(it => wanted.state is none or wanted.state == it)
-      counter: Str? = if caller.role == :manager { none } else { caller.by.id }
-      state.bags_of(id, states, counter, after, lists.rows_to_read)
-    } else if wanted.state is some(only) {
-      matching = state.bags.all_with_key(it => it.state, only.name)
-      matching.after(after).limit(lists.rows_to_read).to_list()
-    } else {
-      state.bags.all().after(after).limit(lists.rows_to_read).to_list()
-    }
-
-    lists.page(rows, (_, bag) => answer(caller, bag))
+    reader: Reader = if caller.role == :manager { :manager } else { :counter(caller.by.id) }
+    lists.page(bag_lists.rows(state, wanted, reader), (_, bag) => answer(caller, bag))
   })
 }
 

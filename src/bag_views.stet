@@ -58,6 +58,7 @@ fn count_view(count: Count) -> CountView {
   }
 }
 
+// R12 for the claims. It's kept apart from `Bag.shows_all_to`, so that one slip can't change both.
 pub spec fn is_revealed_to(bag: Bag, counter: Str) -> Bool {
   bag.state is :balanced | :settled and any count in bag.counts { count.counter == counter }
 }
@@ -70,7 +71,7 @@ pub fn for_counter(bag: Bag, counter: Str) -> BagView {
     identical(result, BagView { seal: bag.seal, state: bag.state })
   }
 
-  if bag.is_closed() and bag.is_counted_by(counter) { return whole(bag) }
+  if bag.shows_all_to(counter) { return whole(bag) }
   BagView { seal: bag.seal, state: bag.state }
 }
 

@@ -39,9 +39,10 @@ pub fn Bag.is_closed(self) -> Bool { @state is :balanced | :settled }
 
 pub fn Bag.variance(self) -> Int? { @accepted.map(accepted => accepted - @expected) }
 
-pub fn Bag.is_counted_by(self, counter: Str) -> Bool {
-  @counts.any(count => count.counter == counter)
-}
+fn Bag.is_counted_by(self, counter: Str) -> Bool { @counts.any(count => count.counter == counter) }
+
+// Whether this counter may see all of the bag, and not just its seal and state (R12).
+pub fn Bag.shows_all_to(self, counter: Str) -> Bool { @is_closed() and @is_counted_by(counter) }
 
 // The count function of P3. It fails if the count is refused, and otherwise edits the bag.
 pub fn Bag.count(edit self, tolerance: Tolerance, counter: Str, counted: Coins) {

@@ -3,8 +3,7 @@ part rules, visit_rules, machine_rules, bag_rules
 
 import server/saved_state { Tx }
 import server/store
-import ./bag_views
-import ./bags { Bag, BagState, Count }
+import ./bags { Bag, Count }
 import ./cash { Cash }
 import ./coins { Coins }
 import ./correction_rules
@@ -38,6 +37,8 @@ pub data BagIndexes {
   revealed: store.Index<(Text, Text, Text)>,  // the same, under each counter who may see all of it
 }
 
+// `revealed` has a key for just the counters of whom `Bag.shows_all_to` is true. An edit to this
+// code has the next start index every bag again.
 BagIndexes is store.Indexes<Text, Bag> {
   fn add_keys(edit self, _seal: Text, bag: Bag) {
     @state.add(bag.state.name)
@@ -53,50 +54,6 @@ pub const database = saved_state.Database<State>.new()
 
 pub fn State.machine(self, id: Str) -> Machine { @machines.get(id) else fail Refusal.not_found }
 pub fn State.bag(self, seal: Str) -> Bag { @bags.get(seal) else fail Refusal.not_found }
-
-// A machine's first bags after a seal, in order, that are in one of `states` (R17). If a counter is
-// asking, the bags whose machine is hidden from them (R12) are never read, so that those can't show
-// in where a page ends or how long it takes.
-pub fn State.bags_of(
-  self,
-  id: Str,
-  states: [BagState],
-  counter: Str?,
-  after: Str,
-  limit: Size,
-) -> List<(Text, Bag)> {
-  claim every (seal, bag) in result {
-    @bags.row(seal) is some(stored)
-      and identical(bag, stored)
-      and bag.machine == id
-      and if counter is some(name) { bag_views.is_revealed_to(bag, name) }
-  }
-
-  var seals = List<Text>()
-  for state in states {
-    matching = if counter is some(name) {
-      @bags.all_with_key(it => it.revealed, (name, id, state.name))
-    } else {
-      @bags.all_with_key(it => it.machine, (id, state.name))
-    }
-
-    seals.append(matching.after(after).limit(limit).keys())
-  }
-
-  seals.sort()
-  var rows = List<(Text, Bag)>()
-  for seal in seals.first_items(limit) {
-    bag = @bags.get(seal) else panic("the index has only stored bags")
-    if bag.machine != id { panic("a bag is indexed by its own machine") }
-    if counter is some(name) and not (bag.is_closed() and bag.is_counted_by(name)) {
-      panic("a bag is indexed under its own counters, once it's closed")
-    }
-
-    rows.push((seal, bag))
-  }
-
-  rows
-}
 
 // The most rows that may be stored. Tests pass smaller ones.
 pub data Caps {
