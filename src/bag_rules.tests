@@ -48,8 +48,8 @@ test "the rules refuse to delete a bag, drop its count or change it once it's cl
 test "the rules refuse cash that changes bags without a correction" {
   broken = rule_broken_by(with_visits(["S1", "S2"]), state => {
     var cash = Cash {}
-    state.move_cash(edit cash, "a", 1, 30)
-    state.move_cash(edit cash, "a", 2, -30)
+    state.add_to_first_bag(edit cash, "a", 1, 30)
+    state.add_to_first_bag(edit cash, "a", 2, -30)
   })
 
   expect broken.contains("a bag is only corrected")

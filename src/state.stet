@@ -1,5 +1,5 @@
 // The stored data, and the changes that can be made to it. Each has to keep rules.stet.
-part rules, visit_rules, machine_rules, bag_rules
+part rebagging, rules, visit_rules, machine_rules, bag_rules
 
 import server/saved_state { Tx }
 import server/store
@@ -88,7 +88,8 @@ spec fn State.has_moved_only_cash(self, earlier: State) -> Bool {
   }
 }
 
-spec fn State.machines_of(self, driver: Str) -> Int {
+// The store's `count_by` stops at 1 << 50, so a proof only knows it to equal a count that does too.
+spec fn State.count_machines_of(self, driver: Str) -> Int {
   min(@machines.rows_with(it => it.driver, driver).size(), 1 << 50)
 }
 
@@ -105,7 +106,7 @@ pub fn State.add_machine(
       and is_driver
       and setup.slots.all(slot => slot.stock <= slot.capacity)
       and (old @machines).count_in(:all) < caps.machines
-      and (old self).machines_of(setup.driver) < caps.machines_per_driver)
+      and (old self).count_machines_of(setup.driver) < caps.machines_per_driver)
   claim if succeeds {
     (result.driver, result.tolerance, result.cash_meter, result.slots)
         == (setup.driver, setup.tolerance, setup.cash_meter, setup.slots)
@@ -131,7 +132,7 @@ pub fn State.assign(
   claim succeeds
     == ((old @machines).row(id) is some(was)
       and is_driver
-      and (was.driver == driver or (old self).machines_of(driver) < caps.machines_per_driver))
+      and (was.driver == driver or (old self).count_machines_of(driver) < caps.machines_per_driver))
 
   // Only the driver changes, and only this machine's.
   claim if succeeds {
@@ -218,13 +219,6 @@ spec fn State.stored_rows(self, id: Str, seq: Int) -> AffectedRows? {
   AffectedRows { machine, visit, next: @visits.row((id, seq + 1)) }
 }
 
-// Whether the machine has a closed bag from this visit or a later one.
-spec fn State.has_closed_bag_from(self, id: Str, seq: Int) -> Bool {
-  any seal: Text {
-    @bags.row(seal) is some(bag) and bag.machine == id and bag.seq >= seq and bag.is_closed()
-  }
-}
-
 fn State.affected_rows(self, id: Str, seq: Int) -> AffectedRows? {
   AffectedRows {
     machine: try @machines.get(id),
@@ -279,60 +273,19 @@ pub fn State.correct_visit(
   // This one shortens the search too.
   prove was.may_take(sent.figures) and not visits.has_figures(was.visit, sent.figures, was.machine)
 
-  // Changes that go into one bag are added up first, since a closed bag allows those that cancel.
-  own_cents = rows.visit.metered - was.visit.metered
-  next_cents = (rows.next?.metered else 0) - (was.next?.metered else 0)
-  is_sealed = was.visit.seal is not none
-  var cash = rows.machine.cash
-  @move_cash(edit cash, id, seq, if is_sealed { own_cents } else { 0 })
-  @move_cash(edit cash, id, seq + 1, if is_sealed { next_cents } else { own_cents + next_cents })
-
+  cash = @rebag(id, seq, rows, was)
   if was.visit.corrections.size >= caps.corrections_per_visit
       or @corrections_made >= caps.corrections {
     fail Refusal.limit
   }
 
+  // The rules allow the corrected rows wherever their cash has gone.
   proof correction_rules.leaves_bagging_free(rows, was, cash)
   @machines.put(id, Machine { ..rows.machine, cash })
   @visits.put((id, seq), rows.visit)
   if rows.next is some(next) { @visits.put((id, seq + 1), next) }
   @corrections_made += 1
   rows.visit
-}
-
-// Books more cash as metered at a visit, in the bag that it went into or else in the machine.
-fn State.move_cash(edit self, edit cash: Cash, id: Str, seq: Int, cents: Int) {
-  claim identical(self, State { ..old self, bags: @bags })
-  claim if fails {
-    fails Refusal.bag_closed and cents != 0 and (old self).has_closed_bag_from(id, seq)
-  }
-
-  claim if succeeds {
-    (identical(@bags, old @bags)
-        and cash == Cash { ..old cash, unbagged: old cash.unbagged + cents })
-      or (cash == Cash { ..old cash, open: old cash.open + cents } and any seal: Text {
-        @bags.differs_only_at(old @bags, seal)
-          and (old @bags).row(seal) is some(was)
-          and @bags.row(seal) is some(bag)
-          and (was.machine == id and was.seq >= seq and not was.is_closed())
-          and (bag.machine == id and not bag.is_closed() and bag.expected == was.expected + cents)
-          and was.accepted is none
-          and bag.accepted is none
-      })
-  }
-
-  if cents == 0 { return }
-  seals = @bags.all_by(it => it.visit).under(id).from((id, seq)).limit(1).keys()
-  seal = seals.first() else {
-    cash.unbagged += cents
-    return
-  }
-
-  var bag = @bags.get(seal) else panic("the index has only stored bags")
-  if bag.machine != id or bag.seq < seq { panic("a bag is indexed by its own machine and visit") }
-  bag.move_expected(cents)
-  @bags.put(seal, bag)
-  cash.open += cents
 }
 
 pub fn State.count_bag(edit self, seal: Str, counter: Str, coins: Coins) -> Bag {
