@@ -1,16 +1,10 @@
 import server/scenarios { Reply, TestClient, kill, start }
-import ./scene { caller, cat, col, dan, m1, m1_visit, meg, outcome, visit, whole, with_server }
+import ./scene {
+  caller, cat, col, count_bag, dan, meg, outcome, report_of, settle_bag, visit, whole, with_bag,
+  with_m1, with_machines,
+}
 
 with scenarios
-
-// Runs the scene with one bag, S1, which expects 600 within 10.
-fn with_bag(scene: fn()) {
-  with_server(() => {
-    _ = meg().post("/machines", m1)
-    _ = dan().post("/machines/m1/visits", m1_visit)
-    scene()
-  })
-}
 
 fn hidden(state: Str) -> Text {
   `{"seal":"S1","state":"`
@@ -32,8 +26,7 @@ test "a manager sees all of a new bag, and a counter only its seal and state" {
 }
 
 test "bags are listed 100 at a time, in byte order, with or without a filter" {
-  with_server(() => {
-    _ = meg().post("/machines", m1)
+  with_m1(() => {
     for seq in 1..=101 { _ = visit("m1", seq, 0, "S{(101 - seq).zero_pad(3)}") }
     for list in ["/bags?", "/bags?state=sealed&"] {
       first = cat().get(list)
@@ -50,47 +43,39 @@ test "bags are listed 100 at a time, in byte order, with or without a filter" {
   })
 }
 
-fn count_as(counter: TestClient, sent: Str) -> Reply {
-  counter.post("/bags/S1/counts", `{"coins":` + sent + "}")
-}
-
-fn settle_with(amount: Str, note: Str) -> Reply {
-  meg().post("/bags/S1/settle", `{"amount":` + amount + `,"note":"` + note + `"}`)
-}
-
 test "a recount balances the bag, which its two counters then see, and no other" {
   with_bag(() => {
-    expect whole(count_as(cat(), `{"25":22}`)) == "201 {hidden("recount")}"
+    expect whole(count_bag(cat(), "S1", `{"25":22}`)) == "201 {hidden("recount")}"
     expect cat().get("/bags?state=recount").json_at("items.0") == hidden("recount")
-    expect outcome(count_as(cat(), `{"25":24}`)) == "409 already_counted"
+    expect outcome(count_bag(cat(), "S1", `{"25":24}`)) == "409 already_counted"
 
     all = `{"seal":"S1","state":"balanced","machine":"m1","seq":1,"expected":600,"counts":[`
       + `{"counter":"counter-cat","coins":{"25":22},"total":550},`
       + `{"counter":"counter-col","coins":{"100":5,"1":0,"25":3,"10":2},"total":595}],`
       + `"accepted":595,"variance":-5,"note":null}`
-    expect whole(count_as(col(), `{"100":5,"1":0,"25":3,"10":2}`)) == "201 {all}"
+    expect whole(count_bag(col(), "S1", `{"100":5,"1":0,"25":3,"10":2}`)) == "201 {all}"
     expect cat().get("/bags/S1").body == all
     expect cat().get("/bags?state=balanced").json_at("items.0") == all
     expect cat().get("/bags?state=recount").int_at("items.size") == 0
     expect caller("counter-cy").get("/bags/S1").body == hidden("balanced")
 
-    expect outcome(count_as(cat(), `{}`)) == "409 wrong_state"
-    expect outcome(settle_with("600", "late")) == "409 wrong_state"
+    expect outcome(count_bag(cat(), "S1", `{}`)) == "409 wrong_state"
+    expect outcome(settle_bag("S1", "600", "late")) == "409 wrong_state"
   })
 }
 
 test "a disputed bag stays hidden from its counters until a manager settles it" {
   with_bag(() => {
-    _ = count_as(cat(), `{}`)
-    expect whole(count_as(col(), `{"1":611}`)) == "201 {hidden("disputed")}"
-    expect outcome(count_as(caller("counter-cy"), `{"1":600}`)) == "409 wrong_state"
+    _ = count_bag(cat(), "S1", `{}`)
+    expect whole(count_bag(col(), "S1", `{"1":611}`)) == "201 {hidden("disputed")}"
+    expect outcome(count_bag(caller("counter-cy"), "S1", `{"1":600}`)) == "409 wrong_state"
 
-    settled = settle_with("611", "A stuck coin")
+    settled = settle_bag("S1", "611", "A stuck coin")
     expect settled.status() == 200 and settled.text_at("state") == "settled"
     expect settled.int_at("variance") == 11 and settled.text_at("note") == "A stuck coin"
     expect settled.json_at("counts.0") == `{"counter":"counter-cat","coins":{},"total":0}`
     expect col().get("/bags/S1").body == settled.body
-    expect outcome(settle_with("611", "A stuck coin")) == "409 wrong_state"
+    expect outcome(settle_bag("S1", "611", "A stuck coin")) == "409 wrong_state"
   })
 }
 
@@ -110,14 +95,14 @@ test "coins are the nine values, each once, up to 100,000 of each" {
       `{"5":null}`,
       `{"5":1,"5":1}`,
     ] {
-      expect outcome(count_as(cat(), sent)) == "400 bad_field"
+      expect outcome(count_bag(cat(), "S1", sent)) == "400 bad_field"
     }
 
     expect outcome(cat().post("/bags/S9/counts", `{}`)) == "400 missing_field"
-    expect outcome(cat().post("/bags/S9/counts", `{"coins":{}}`)) == "404 not_found"
+    expect outcome(count_bag(cat(), "S9", `{}`)) == "404 not_found"
 
     most = [1, 2, 5, 10, 20, 25, 50, 100, 200].map(value => `"` + "{value}" + `":100000`)
-    expect count_as(cat(), `{` + most.join(",") + "}").status() == 201
+    expect count_bag(cat(), "S1", `{` + most.join(",") + "}").status() == 201
     expect meg().get("/bags/S1").int_at("counts.0.total") == 41_300_000
   })
 }
@@ -125,11 +110,11 @@ test "coins are the nine values, each once, up to 100,000 of each" {
 test "a note has 1 to 500 code points, and an amount is up to 100,000,000" {
   with_bag(() => {
     for (amount, note) in [("-1", "x"), ("100000001", "x"), ("0", ""), ("0", `\ud800`)] {
-      expect outcome(settle_with(amount, note)) == "400 bad_field"
+      expect outcome(settle_bag("S1", amount, note)) == "400 bad_field"
     }
 
-    expect outcome(settle_with("0", "x".repeat(501))) == "400 bad_field"
-    settled = settle_with("100000000", `\ud83e\ude99`.repeat(499) + `\u0000`)
+    expect outcome(settle_bag("S1", "0", "x".repeat(501))) == "400 bad_field"
+    settled = settle_bag("S1", "100000000", `\ud83e\ude99`.repeat(499) + `\u0000`)
     expect settled.status() == 200 and settled.text_at("note").char_count() == 500
   })
 }
@@ -148,11 +133,10 @@ fn listed(client: TestClient, query: Str) -> Text {
 // m1 has S1, which Cat and Col counted and is balanced, and S2 and A9, which are sealed. m10 has
 // S15, and m2 has no bags.
 fn with_fleet(scene: fn()) {
-  with_server(() => {
-    for id in ["m1", "m10", "m2"] { _ = meg().post("/machines", m1.replace("m1", id)) }
+  with_machines(["m1", "m10", "m2"], () => {
     _ = visit("m1", 1, 500, "S1")
-    _ = count_as(cat(), `{"25":22}`)
-    _ = count_as(col(), `{"1":595}`)
+    _ = count_bag(cat(), "S1", `{"25":22}`)
+    _ = count_bag(col(), "S1", `{"1":595}`)
     _ = visit("m1", 2, 1100, "S2")
     _ = visit("m1", 3, 1500, none)
     _ = visit("m10", 1, 200, "S15")
@@ -208,14 +192,14 @@ test "a machine filter has an id's form and is sent once, and the list of machin
 
 test "a counter finds a bag by its machine only once it's closed and they have counted it" {
   with_fleet(() => {
-    _ = cat().post("/bags/S2/counts", `{"coins":{}}`)
-    _ = cat().post("/bags/S15/counts", `{"coins":{"100":3}}`)
-    _ = meg().post("/bags/A9/settle", `{"amount":0,"note":"lost"}`)
+    _ = count_bag(cat(), "S2", `{}`)
+    _ = count_bag(cat(), "S15", `{"100":3}`)
+    _ = settle_bag("A9", "0", "lost")
     expect listed(cat(), "machine=m1") == "S1"
     expect listed(cat(), "machine=m1&state=recount") == ""
     expect listed(cat(), "machine=m10") == "S15"
 
-    _ = meg().post("/bags/S2/settle", `{"amount":0,"note":"empty"}`)
+    _ = settle_bag("S2", "0", "empty")
     expect whole(cat().get("/bags?machine=m1")) == whole(meg().get("/bags?machine=m1&after=A9"))
     expect listed(cat(), "machine=m1&state=settled") == "S2"
     expect listed(cat(), "machine=m1&after=S1") == "S2"
@@ -226,14 +210,14 @@ test "a counter finds a bag by its machine only once it's closed and they have c
 
 test "a bag stays off its counter's list, and its seal stays used, across a restart" {
   with_fleet(() => {
-    first = cat().post("/bags/S15/counts", `{"coins":{"100":2}}`)
+    first = count_bag(cat(), "S15", `{"100":2}`)
     expect whole(first) == "201 {hidden("recount").replace("S1", "S15")}"
-    report = whole(meg().get("/machines/m1/report"))
+    before = whole(report_of("m1"))
 
     kill()
     start([])
     expect listed(cat(), "machine=m10") == ""
-    second = col().post("/bags/S15/counts", `{"coins":{"100":3}}`)
+    second = count_bag(col(), "S15", `{"100":3}`)
     expect second.status() == 201 and second.text_at("state") == "balanced"
     expect ["seq", "expected", "accepted", "variance"].map(name => second.int_at(name))
       == [1, 300, 300, 0]
@@ -241,7 +225,7 @@ test "a bag stays off its counter's list, and its seal stays used, across a rest
     expect cat().get("/bags?machine=m10").body == `{"items":[` + second.body + `],"next":null}`
     expect listed(col(), "machine=m1") == "S1"
     expect outcome(visit("m10", 2, 300, "A9")) == "409 seal_used"
-    expect whole(meg().get("/machines/m1/report")) == report
+    expect whole(report_of("m1")) == before
   })
 }
 
@@ -251,17 +235,13 @@ fn numbered(first: Int, last: Int) -> List<Text> {
 
 test "a machine's pages are full, and end with the last bag that passes" {
   set_time_limit(120s)
-  with_server(() => {
-    for id in ["m1", "m10"] { _ = meg().post("/machines", m1.replace("m1", id)) }
-
+  with_machines(["m1", "m10"], () => {
     // Each of m1's balanced bags is followed by a sealed one, and by a balanced one of m10's.
     for at, seal in numbered(0, 100).reversed() {
       _ = visit("m1", 2 * at + 1, 99_999_900, seal)
       _ = visit("m1", 2 * at + 2, 99_999_900, "{seal}a")
       _ = visit("m10", at + 1, 99_999_900, "{seal}b")
-      for suffix in ["", "b"] {
-        _ = cat().post("/bags/{seal}{suffix}/counts", `{"coins":{}}`)
-      }
+      for suffix in ["", "b"] { _ = count_bag(cat(), "{seal}{suffix}", `{}`) }
     }
 
     for (client, query) in [(meg(), "machine=m1&state=balanced"), (cat(), "machine=m1")] {
@@ -276,7 +256,7 @@ test "a machine's pages are full, and end with the last bag that passes" {
     expect mixed.text_at("next") == "S049a"
 
     // A bag that changes state between two pages is neither repeated nor skipped.
-    for seal in ["S049a", "S050a"] { _ = col().post("/bags/{seal}/counts", `{"coins":{"200":1}}`) }
+    for seal in ["S049a", "S050a"] { _ = count_bag(col(), "{seal}", `{"200":1}`) }
     second = meg().get("/bags?machine=m1&after=S049a")
     expect seals_in(second).join(" ") == numbered(50, 99).map(seal => "{seal} {seal}a").join(" ")
     expect second.text_at("items.1.state") == "recount" and second.text_at("next") == "S099a"

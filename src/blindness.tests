@@ -1,8 +1,11 @@
 // Plays each scene in two worlds that differ only in what R12 hides, and fails if a counter is sent
 // anything different by any route. This also covers the filtered list, where the proofs stop.
-import server/scenarios { Reply, TestClient }
+import server/scenarios { TestClient }
 import server/two_worlds
-import ./scene { caller, cat, col, m1, m1_correction, meg, outcome, visit, with_server }
+import ./scene {
+  caller, cat, col, correct_visit, count_bag, create_machine, m1, m1_correction, m1_with, meg,
+  outcome, settle_bag, visit, with_server,
+}
 
 with scenarios
 
@@ -11,10 +14,6 @@ const filters: List<Text> = [
   "/bags?state=settled", "/bags?state=recount&after=S1", "/bags?machine=m1", "/bags?machine=m3",
   "/bags?machine=m1&state=recount", "/bags?machine=m3&after=S0",
 ]
-
-fn count(counter: TestClient, seal: Str, coins: Str) -> Reply {
-  counter.post("/bags/{seal}/counts", `{"coins":` + coins + "}")
-}
 
 // `two_worlds` can't make up bodies for these routes, so each outsider has to send them.
 fn try_managers_writes(counter: TestClient) {
@@ -31,7 +30,7 @@ fn try_managers_writes(counter: TestClient) {
 test "a counter can't tell a bag's machine, visit or amount, even by miscounting it" {
   set_time_limit(120s)
   two_worlds.run(with_server, worlds => {
-    for id in ["m1", "m3"] { _ = meg().post("/machines", m1.replace("m1", id)) }
+    for id in ["m1", "m3"] { _ = create_machine(m1_with("m1", id)) }
     _ = visit("m3", 1, 0, "S0")
     _ = worlds.secretly_either(
       owner: meg(),
@@ -41,7 +40,7 @@ test "a counter can't tell a bag's machine, visit or amount, even by miscounting
     )
 
     // This is far above what one world's bag expects, and far below the other's.
-    expect outcome(count(cat(), "S1", `{"200":50000}`)) == "201"
+    expect outcome(count_bag(cat(), "S1", `{"200":50000}`)) == "201"
     for counter in [cat(), col()] { try_managers_writes(counter) }
     worlds.also_get(filters)
   })
@@ -50,17 +49,17 @@ test "a counter can't tell a bag's machine, visit or amount, even by miscounting
 test "a second counter can't tell who counted first, or what they found" {
   set_time_limit(120s)
   two_worlds.run(with_server, worlds => {
-    _ = meg().post("/machines", m1)
+    _ = create_machine(m1)
     _ = visit("m1", 1, 537, "S1")
     _ = worlds.secretly_either(
       owner: meg(),
       outsiders: [col()],
-      () => count(cat(), "S1", `{"25":22}`),
-      () => count(caller("counter-cy"), "S1", `{"1":9999}`),
+      () => count_bag(cat(), "S1", `{"25":22}`),
+      () => count_bag(caller("counter-cy"), "S1", `{"1":9999}`),
     )
 
     // It agrees with the first count in one world only.
-    expect count(col(), "S1", `{"25":22}`).text_at("state") == "disputed"
+    expect count_bag(col(), "S1", `{"25":22}`).text_at("state") == "disputed"
     try_managers_writes(col())
     worlds.also_get(filters)
   })
@@ -69,14 +68,14 @@ test "a second counter can't tell who counted first, or what they found" {
 test "a counter can't tell how a bag that they didn't count was settled" {
   set_time_limit(120s)
   two_worlds.run(with_server, worlds => {
-    _ = meg().post("/machines", m1)
+    _ = create_machine(m1)
     _ = visit("m1", 1, 537, "S1")
-    _ = count(cat(), "S1", `{"25":22}`)
+    _ = count_bag(cat(), "S1", `{"25":22}`)
     _ = worlds.secretly_either(
       owner: cat(),
       outsiders: [col()],
-      () => meg().post("/bags/S1/settle", `{"amount":637,"note":"found"}`),
-      () => meg().post("/bags/S1/settle", `{"amount":0,"note":"stolen"}`),
+      () => settle_bag("S1", "637", "found"),
+      () => settle_bag("S1", "0", "stolen"),
     )
 
     try_managers_writes(col())
@@ -87,7 +86,7 @@ test "a counter can't tell how a bag that they didn't count was settled" {
 test "a counter can't tell the machine of a closed bag that they didn't count" {
   set_time_limit(120s)
   two_worlds.run(with_server, worlds => {
-    for id in ["m1", "m3"] { _ = meg().post("/machines", m1.replace("m1", id)) }
+    for id in ["m1", "m3"] { _ = create_machine(m1_with("m1", id)) }
     _ = worlds.secretly_either(
       owner: cat(),
       outsiders: [col()],
@@ -95,7 +94,7 @@ test "a counter can't tell the machine of a closed bag that they didn't count" {
       () => visit("m3", 1, 500, "S1"),
     )
 
-    expect count(cat(), "S1", `{"200":3}`).text_at("state") == "balanced"
+    expect count_bag(cat(), "S1", `{"200":3}`).text_at("state") == "balanced"
     try_managers_writes(col())
     worlds.also_get(filters)
   })
@@ -104,15 +103,15 @@ test "a counter can't tell the machine of a closed bag that they didn't count" {
 test "a counter can't tell whether a bag's visit was corrected" {
   set_time_limit(120s)
   two_worlds.run(with_server, worlds => {
-    _ = meg().post("/machines", m1)
+    _ = create_machine(m1)
     _ = visit("m1", 1, 537, "S1")
-    _ = count(cat(), "S1", `{"25":22}`)
+    _ = count_bag(cat(), "S1", `{"25":22}`)
 
     // In one world, the bag comes to expect just what was counted.
     _ = worlds.secretly_either(
       owner: meg(),
       outsiders: [cat(), col()],
-      () => meg().post("/machines/m1/visits/1/correct", m1_correction),
+      () => correct_visit("1", m1_correction),
       () => meg().get("/machines/m1/visits/1"),
     )
 

@@ -1,15 +1,8 @@
 // How bodies are read, tried on POST /machines.
 import server/scenarios
-import ./scene { m1, meg, outcome, with_server }
+import ./scene { create_machine, m1, m1_with, meg, outcome, with_server }
 
 with scenarios
-
-fn create(body: Str) -> Text { outcome(meg().post("/machines", body)) }
-
-fn m1_with(part: Str, replacement: Str) -> Text {
-  expect m1.contains(part)
-  m1.replace(part, replacement)
-}
 
 fn with_slots(slots: [Text]) -> Text { m1.cut('[').0 + "[" + slots.join(",") + "]}" }
 
@@ -19,7 +12,10 @@ fn good_slots(count: Size) -> List<Text> {
 
 test "a body has to be one JSON object, in UTF-8" {
   with_server(() => {
-    for body in ["", "[]", "null", "7", `{"id":`, "{m1}x"] { expect create(body) == "400 bad_json" }
+    for body in ["", "[]", "null", "7", `{"id":`, "{m1}x"] {
+      expect outcome(create_machine(body)) == "400 bad_json"
+    }
+
     latin1 = concat([`{"x":"`.bytes, [0xe9], `"}`.bytes])
     expect outcome(meg().call_with_bytes("POST", "/machines", latin1)) == "400 bad_json"
   })
@@ -31,22 +27,24 @@ test "a missing field is reported before a bad one, wherever each is" {
       "id", "driver", "tolerance", "cashMeter", "slots", "slot", "capacity", "stock", "meter",
     ] {
       body = m1_with(`"` + name + `":`, `"other":`).replace("99999900", "-1").replace("A1", "!")
-      expect create(body) == "400 missing_field"
+      expect outcome(create_machine(body)) == "400 missing_field"
     }
 
-    expect create(with_slots(List.filled(150, "7") + [`{}`])) == "400 missing_field"
+    expect outcome(create_machine(with_slots(List.filled(150, "7") + [`{}`])))
+      == "400 missing_field"
   })
 }
 
 test "a value of the wrong type, form or range is a bad field" {
   with_server(() => {
     for id in [`""`, `"a b"`, `"a_b"`, `"é"`, `"` + "a".repeat(33) + `"`, "1", "null"] {
-      expect create(m1_with(`"m1"`, id)) == "400 bad_field"
-      expect create(m1_with(`"A1"`, id)) == "400 bad_field"
+      expect outcome(create_machine(m1_with(`"m1"`, id))) == "400 bad_field"
+      expect outcome(create_machine(m1_with(`"A1"`, id))) == "400 bad_field"
     }
 
     for number in ["-1", "10001", "1.0", "1e1", `"1"`, "null", "true", "99999999999999999999"] {
-      expect create(m1_with(`"tolerance":10`, `"tolerance":` + number)) == "400 bad_field"
+      expect outcome(create_machine(m1_with(`"tolerance":10`, `"tolerance":` + number)))
+        == "400 bad_field"
     }
 
     for (part, replacement) in [
@@ -59,7 +57,7 @@ test "a value of the wrong type, form or range is a bad field" {
       (`"slots":`, `"slots":{},"other":`),
       (`"id":"m1"`, `"id":"m1","id":"m2"`),
     ] {
-      expect create(m1_with(part, replacement)) == "400 bad_field"
+      expect outcome(create_machine(m1_with(part, replacement))) == "400 bad_field"
     }
   })
 }
@@ -67,10 +65,10 @@ test "a value of the wrong type, form or range is a bad field" {
 test "a body has 1 to 100 slots, each named once" {
   with_server(() => {
     for slots in [good_slots(0), good_slots(101), good_slots(2) + good_slots(1), ["null"]] {
-      expect create(with_slots(slots)) == "400 bad_field"
+      expect outcome(create_machine(with_slots(slots))) == "400 bad_field"
     }
 
-    expect create(with_slots(good_slots(100))) == "201"
+    expect outcome(create_machine(with_slots(good_slots(100)))) == "201"
   })
 }
 
@@ -84,6 +82,6 @@ test "the ends of each range are allowed, and unknown fields are ignored" {
       + ` "driver":"driver-dan", "id":"`
       + "Z".repeat(32)
       + `" }`
-    expect create(body) == "201"
+    expect outcome(create_machine(body)) == "201"
   })
 }

@@ -1,6 +1,6 @@
 // Who is let in, whatever else a client sends beside its bearer token.
 import server/scenarios { BodyType, TestClient, anonymous }
-import ./scene { caller, m1, m1_visit, outcome, token, with_server }
+import ./scene { caller, m1, m1_correction, m1_visit, outcome, token, with_server }
 
 with scenarios
 
@@ -50,7 +50,7 @@ fn Extras.added_to(self, plain: TestClient) -> TestClient {
 }
 
 // Whether the server library takes a POST for a forged form, and ignores its token. The spec has no
-// such case, so it's an open question in NOTES.md.
+// such case, and README.md gives it as a limit.
 fn Extras.looks_forged(self) -> Bool {
   is_own_origin = @origin == :own and @host is none
   is_foreign = if @fetch_site is some(site) {
@@ -69,6 +69,7 @@ const day: List<(Text, Text, Text, Text, Text)> = [
   ("driver-dan", "GET", "/machines/m1", "", "200"),
   ("driver-dan", "POST", "/machines/m1/visits", m1_visit, "201"),
   ("driver-dan", "GET", "/machines/m1/visits/1", "", "200"),
+  ("manager-meg", "POST", "/machines/m1/visits/1/correct", m1_correction, "200"),
   ("manager-meg", "POST", "/machines/m1/driver", `{"driver":"driver-dee"}`, "200"),
   ("manager-meg", "POST", "/machines/m1/reset", m1, "200"),
   ("counter-cat", "GET", "/bags", "", "200"),

@@ -2,20 +2,17 @@
 import tasks
 import server/scenarios { Reply, power_loss, set_disk_fault, start, wait }
 import ./scene {
-  caller, cat, dan, dee, m1, m1_correction, m1_visit, m2, meg, outcome, visit, with_server,
+  caller, cat, col, correct_visit, count_bag, create_machine, dan, dee, m1_correction, m1_visit, m2,
+  meg, outcome, report_of, send_visit, settle_bag, visit, with_bag, with_m1, with_machines,
+  with_server,
 }
 
 with scenarios
 
-fn submit() -> Reply { dan().post("/machines/m1/visits", m1_visit) }
+// Coins that come to just what S1 expects.
+const coins_600 = `{"200":3}`
 
-fn count_600(counter: Str) -> Reply {
-  caller(counter).post("/bags/S1/counts", `{"coins":{"200":3}}`)
-}
-
-fn cash_of(machine: Str, total: Str) -> Int {
-  meg().get("/machines/{machine}/report").int_at("cash.{total}")
-}
+fn cash_of(machine: Str, total: Str) -> Int { report_of(machine).int_at("cash.{total}") }
 
 // A change that was cut off with no answer, or with a 5xx, may still be saved once the store has
 // recovered. A success has to show at once.
@@ -25,9 +22,8 @@ fn wait_if_unsure(reply: Reply) {
 
 test "whatever fails, a visit is stored with its bag or not at all, and a retry books it once" {
   set_time_limit(120s)
-  with_server(() => {
-    _ = meg().post("/machines", m1)
-    reply = simulate(() => submit())
+  with_m1(() => {
+    reply = simulate(() => send_visit(m1_visit))
     wait_if_unsure(reply)
 
     is_stored = meg().get("/machines/m1/visits/1").status() == 200
@@ -36,7 +32,7 @@ test "whatever fails, a visit is stored with its bag or not at all, and a retry 
     expect meg().get("/machines/m1").int_at("seq") == if is_stored { 1 } else { 0 }
     expect meg().get("/bags?machine=m1").int_at("items.size") == if is_stored { 1 } else { 0 }
 
-    expect submit().status() == if is_stored { 200 } else { 201 }
+    expect send_visit(m1_visit).status() == if is_stored { 200 } else { 201 }
     power_loss()
     start([])
     expect cash_of("m1", "metered") == 600 and meg().get("/bags/S1").int_at("expected") == 600
@@ -45,10 +41,8 @@ test "whatever fails, a visit is stored with its bag or not at all, and a retry 
 
 test "whatever fails, a bag and its machine's report close together" {
   set_time_limit(120s)
-  with_server(() => {
-    _ = meg().post("/machines", m1)
-    _ = submit()
-    reply = simulate(() => count_600("counter-cat"))
+  with_bag(() => {
+    reply = simulate(() => count_bag(cat(), "S1", coins_600))
     wait_if_unsure(reply)
 
     is_closed = cat().get("/bags/S1").text_at("state") == "balanced"
@@ -74,7 +68,7 @@ const new_m2 = m2.trim_suffix("}") + `,"seq":0}`
 test "whatever fails, a machine is created wholly or not at all" {
   set_time_limit(120s)
   with_server(() => {
-    reply = simulate(() => meg().post("/machines", m2))
+    reply = simulate(() => create_machine(m2))
     wait_if_unsure(reply)
 
     is_stored = meg().get("/machines/m2").status() == 200
@@ -85,11 +79,11 @@ test "whatever fails, a machine is created wholly or not at all" {
       expect dan().get("/machines").json_at("items") == "[]"
     }
 
-    expect outcome(meg().post("/machines", m2)) == if is_stored { "409 exists" } else { "201" }
+    expect outcome(create_machine(m2)) == if is_stored { "409 exists" } else { "201" }
     power_loss()
     start([])
     expect_m2(new_m2)
-    expect meg().get("/machines/m2/report").int_at("products.opening") == 13
+    expect report_of("m2").int_at("products.opening") == 13
   })
 }
 
@@ -97,7 +91,7 @@ test "a creation whose save is cut off twice gets 500, and is then stored wholly
   with_server(() => {
     reply = simulate(
       replay: "task_panic(Disk.sync_yielding, 1), cancel(Disk.sync_yielding, 2)",
-      () => meg().post("/machines", m2),
+      () => create_machine(m2),
     )
     expect outcome(reply) == "500 internal"
     wait_if_unsure(reply)
@@ -112,7 +106,7 @@ test "a creation whose save is cut off twice gets 500, and is then stored wholly
 // Sends a change to m2 with every fault, and checks that it leaves m2 as it was or else `changed`.
 fn change_m2_despite_faults(path: Str, body: Str, changed: Str) {
   with_server(() => {
-    _ = meg().post("/machines", m2)
+    _ = create_machine(m2)
     reply = simulate(() => meg().post(path, body))
     wait_if_unsure(reply)
 
@@ -143,11 +137,7 @@ test "whatever fails, a reset replaces all of the readings or none" {
   change_m2_despite_faults("/machines/m2/reset", body, changed)
 }
 
-fn settle_550() -> Reply {
-  meg().post("/bags/S1/settle", `{"amount":550,"note":"short"}`)
-}
-
-// Checks that the bag, the lists and the report agree on whether `settle_550` has happened.
+// Checks that the bag, the lists and the report agree on whether S1 has been settled at 550.
 fn expect_settled(is_settled: Bool) {
   bag = meg().get("/bags/S1")
   expect ["state", "accepted", "note"].map(name => bag.json_at(name)).join(" ")
@@ -160,17 +150,16 @@ fn expect_settled(is_settled: Bool) {
 
 test "whatever fails, a settlement is booked with its bag, and only once" {
   set_time_limit(120s)
-  with_server(() => {
-    _ = meg().post("/machines", m1)
-    _ = submit()
-    reply = simulate(() => settle_550())
+  with_bag(() => {
+    reply = simulate(() => settle_bag("S1", "550", "short"))
     wait_if_unsure(reply)
 
     is_settled = meg().get("/bags/S1").text_at("state") == "settled"
     if reply.end is :status(200) { expect is_settled }
     expect_settled(is_settled)
 
-    expect outcome(settle_550()) == if is_settled { "409 wrong_state" } else { "200" }
+    expect outcome(settle_bag("S1", "550", "short"))
+      == if is_settled { "409 wrong_state" } else { "200" }
     power_loss()
     start([])
     expect_settled(true)
@@ -182,29 +171,25 @@ fn outcomes_together(calls: Size, call: concurrent fn(Size) -> Reply) -> List<Te
 }
 
 test "of two visits at once with one seal, only one succeeds" {
-  with_server(() => {
-    for id in ["m0", "m1"] { _ = meg().post("/machines", m1.replace("m1", id)) }
+  with_machines(["m0", "m1"], () => {
     expect outcomes_together(2, i => visit("m{i}", 1, 500, "S1")) == ["201", "409 seal_used"]
     expect cash_of("m0", "metered") + cash_of("m1", "metered") == 600
   })
 }
 
 test "a visit that's sent twice at once is booked once" {
-  with_server(() => {
-    _ = meg().post("/machines", m1)
-    expect outcomes_together(2, _ => submit()) == ["200", "201"]
+  with_m1(() => {
+    expect outcomes_together(2, _ => send_visit(m1_visit)) == ["200", "201"]
     expect cash_of("m1", "metered") == 600
   })
 }
 
 test "of two counters and a manager at once, only one closes the bag" {
-  with_server(() => {
-    _ = meg().post("/machines", m1)
-    _ = submit()
+  with_bag(() => {
     outcomes = outcomes_together(3, i => match i {
-      0 => count_600("counter-cat")
-      1 => count_600("counter-col")
-      else => meg().post("/bags/S1/settle", `{"amount":600,"note":"by hand"}`)
+      0 => count_bag(cat(), "S1", coins_600)
+      1 => count_bag(col(), "S1", coins_600)
+      else => settle_bag("S1", "600", "by hand")
     })
 
     expect outcomes[0] is "200" | "201" and outcomes[1..] == ["409 wrong_state", "409 wrong_state"]
@@ -213,11 +198,9 @@ test "of two counters and a manager at once, only one closes the bag" {
 }
 
 test "a bag that's counted while its machine's bags are listed is in the list once" {
-  with_server(() => {
-    _ = meg().post("/machines", m1)
-    _ = submit()
+  with_bag(() => {
     outcomes = outcomes_together(2, i => {
-      if i == 0 { return count_600("counter-cat") }
+      if i == 0 { return count_bag(cat(), "S1", coins_600) }
       page = meg().get("/bags?machine=m1")
       expect page.int_at("items.size") == 1
       page
@@ -230,26 +213,23 @@ test "a bag that's counted while its machine's bags are listed is in the list on
 test "of two machines created at once with one id, only one is stored" {
   with_server(() => {
     bodies = [copy m2, m2.replace("driver-dan", "driver-dee")]
-    expect outcomes_together(2, i => meg().post("/machines", bodies[i])) == ["201", "409 exists"]
+    expect outcomes_together(2, i => create_machine(bodies[i])) == ["201", "409 exists"]
     expect [dan(), dee()].sum(driver => driver.get("/machines").int_at("items.size")) == 1
   })
 }
 
 test "a counter who sends two counts at once gets only one guess" {
-  with_server(() => {
-    _ = meg().post("/machines", m1)
-    _ = submit()
-    outcomes = outcomes_together(2, _ => cat().post("/bags/S1/counts", `{"coins":{}}`))
+  with_bag(() => {
+    outcomes = outcomes_together(2, _ => count_bag(cat(), "S1", `{}`))
     expect outcomes == ["201", "409 already_counted"]
     expect meg().get("/bags/S1").int_at("counts.size") == 1
   })
 }
 
 test "a visit, a reassignment and a reset at once take effect in some order, and none is lost" {
-  with_server(() => {
-    _ = meg().post("/machines", m1)
+  with_m1(() => {
     replies = simulate(only: [], () => tasks.map_index(3, i => match i {
-      0 => submit()
+      0 => send_visit(m1_visit)
       1 => meg().post("/machines/m1/driver", `{"driver":"driver-dee"}`)
       else =>
         meg().post("/machines/m1/reset", `{"cashMeter":100,"slots":[{"slot":"A1","meter":0}]}`)
@@ -273,10 +253,9 @@ test "a visit, a reassignment and a reset at once take effect in some order, and
 
 test "whatever fails, a visit that a retry or a reader was shown survives a power loss" {
   set_time_limit(120s)
-  with_server(() => {
-    _ = meg().post("/machines", m1)
+  with_m1(() => {
     replies = simulate(() => tasks.map_index(3, i => {
-      if i < 2 { submit() } else { meg().get("/bags/S1") }
+      if i < 2 { send_visit(m1_visit) } else { meg().get("/bags/S1") }
     }))
 
     power_loss()
@@ -289,27 +268,23 @@ test "whatever fails, a visit that a retry or a reader was shown survives a powe
 }
 
 test "on a full disk, a new visit is refused and keeps its seal free, and a retry is answered" {
-  with_server(() => {
-    _ = meg().post("/machines", m1)
-    _ = submit()
+  with_bag(() => {
     second = m1_visit.replace(`"seq":1`, `"seq":2`).replace("S1", "S2")
 
     set_disk_fault(:full)
-    expect outcome(dan().post("/machines/m1/visits", second)) == "507 storage_full"
+    expect outcome(send_visit(second)) == "507 storage_full"
     expect outcome(meg().get("/bags/S2")) == "404 not_found"
-    expect outcome(submit()) == "200"
+    expect outcome(send_visit(m1_visit)) == "200"
 
     set_disk_fault(:ok)
-    expect outcome(dan().post("/machines/m1/visits", second)) == "201"
+    expect outcome(send_visit(second)) == "201"
   })
 }
-
-fn correct_first() -> Reply { meg().post("/machines/m1/visits/1/correct", m1_correction) }
 
 const second_visit = `{"seq":2,"cashMeter":800,"seal":"S2",`
   + `"slots":[{"slot":"A1","meter":3,"found":12,"removed":0,"added":0}]}`
 
-// Checks that both visits, both bags and the report agree on whether `correct_first` has happened.
+// Checks that both visits, both bags and the report agree on whether `m1_correction` has been made.
 fn expect_corrected(is_corrected: Bool) {
   first = meg().get("/machines/m1/visits/1")
   second = meg().get("/machines/m1/visits/2")
@@ -320,7 +295,7 @@ fn expect_corrected(is_corrected: Bool) {
     second.int_at("slots.0.missing"),
     meg().get("/bags/S1").int_at("expected"),
     meg().get("/bags/S2").int_at("expected"),
-    meg().get("/machines/m1/report").int_at("products.added"),
+    report_of("m1").int_at("products.added"),
   ]
 
   expect figures
@@ -329,31 +304,27 @@ fn expect_corrected(is_corrected: Bool) {
 
 test "whatever fails, a correction changes both visits and both bags or none, and is recorded once" {
   set_time_limit(120s)
-  with_server(() => {
-    _ = meg().post("/machines", m1)
-    _ = submit()
-    _ = dan().post("/machines/m1/visits", second_visit)
-    reply = simulate(() => correct_first())
+  with_bag(() => {
+    _ = send_visit(second_visit)
+    reply = simulate(() => correct_visit("1", m1_correction))
     wait_if_unsure(reply)
 
     is_stored = meg().get("/machines/m1/visits/1").int_at("cashMeter") == 450
     if reply.end is :status(200) { expect is_stored }
     expect_corrected(is_stored)
 
-    expect outcome(correct_first()) == "200"
+    expect outcome(correct_visit("1", m1_correction)) == "200"
     power_loss()
     start([])
     expect_corrected(true)
-    expect outcome(submit()) == "200"
+    expect outcome(send_visit(m1_visit)) == "200"
   })
 }
 
 test "a correction sent twice at once, beside the next visit, is booked once in any order" {
-  with_server(() => {
-    _ = meg().post("/machines", m1)
-    _ = submit()
+  with_bag(() => {
     outcomes = outcomes_together(3, i => {
-      if i < 2 { correct_first() } else { dan().post("/machines/m1/visits", second_visit) }
+      if i < 2 { correct_visit("1", m1_correction) } else { send_visit(second_visit) }
     })
 
     expect outcomes == ["200", "200", "201"]
@@ -362,11 +333,12 @@ test "a correction sent twice at once, beside the next visit, is booked once in 
 }
 
 test "of a correction and a count at once, the count is judged by whichever came first" {
-  with_server(() => {
-    _ = meg().post("/machines", m1)
-    _ = submit()
-    outcomes =
-      outcomes_together(2, i => if i == 0 { correct_first() } else { count_600("counter-cat") })
+  with_bag(() => {
+    outcomes = outcomes_together(2, i => if i == 0 {
+      correct_visit("1", m1_correction)
+    } else {
+      count_bag(cat(), "S1", coins_600)
+    })
 
     bag = meg().get("/bags/S1")
     expect "{outcomes.join(", ")}: {bag.text_at("state")} {bag.int_at("expected")}" is "200, 201: recount 550"

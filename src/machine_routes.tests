@@ -1,32 +1,29 @@
 import server/scenarios { anonymous, kill, start }
-import ./scene { caller, dan, dee, m1, m2, meg, outcome, whole, with_server }
+import ./scene {
+  caller, create_machine, dan, dee, m1, m1_with, m2, meg, outcome, whole, with_m1, with_server,
+}
 
 with scenarios
 
-fn create_with(part: Str, replacement: Str) -> Text {
-  expect m1.contains(part)
-  outcome(meg().post("/machines", m1.replace(part, replacement)))
-}
-
 test "a machine is answered as it was sent, and its id stays taken after a kill" {
   with_server(() => {
-    expect whole(meg().post("/machines", m1)) == "201 " + m1.replace("]}", `],"seq":0}`)
+    expect whole(create_machine(m1)) == "201 " + m1.replace("]}", `],"seq":0}`)
     kill()
     start([])
-    expect create_with("driver-dan", "nobody") == "409 exists"
-    expect create_with("m1", "M1") == "201"
+    expect outcome(create_machine(m1_with("driver-dan", "nobody"))) == "409 exists"
+    expect outcome(create_machine(m1_with("m1", "M1"))) == "201"
   })
 }
 
 test "a new machine needs a known driver, and then stock that fits" {
   with_server(() => {
     for name in ["driver-zed", "counter-cat", ""] {
-      overfull = m1.replace("driver-dan", name).replace(`"stock":10`, `"stock":21`)
-      expect outcome(meg().post("/machines", overfull)) == "422 unknown_driver"
+      overfull = m1_with("driver-dan", name).replace(`"stock":10`, `"stock":21`)
+      expect outcome(create_machine(overfull)) == "422 unknown_driver"
     }
 
-    expect create_with(`"stock":10`, `"stock":21`) == "422 bad_stock"
-    expect create_with(`"stock":10`, `"stock":20`) == "201"
+    expect outcome(create_machine(m1_with(`"stock":10`, `"stock":21`))) == "422 bad_stock"
+    expect outcome(create_machine(m1_with(`"stock":10`, `"stock":20`))) == "201"
   })
 }
 
@@ -38,14 +35,14 @@ test "the caller, the route, the role and the body's size are checked in that or
     expect outcome(caller("guest-gus").post("/nowhere", long)) == "404 no_route"
     expect outcome(dan().put("/machines", long)) == "404 no_route"
     expect outcome(dan().post("/machines", long)) == "403 forbidden"
-    expect outcome(meg().post("/machines", long)) == "413 too_large"
-    expect outcome(meg().post("/machines", m1.pad_end(65_536))) == "201"
+    expect outcome(create_machine(long)) == "413 too_large"
+    expect outcome(create_machine(m1.pad_end(65_536))) == "201"
   })
 }
 
 test "a machine is shown to managers and to its driver" {
   with_server(() => {
-    created = meg().post("/machines", m1)
+    created = create_machine(m1)
     expect whole(meg().get("/machines/m1")) == "200 {created.body}"
     expect whole(dan().get("/machines/m1")) == "200 {created.body}"
     expect outcome(dee().get("/machines/m1")) == "403 forbidden"
@@ -56,8 +53,7 @@ test "a machine is shown to managers and to its driver" {
 }
 
 test "an odd path names no machine, or no route" {
-  with_server(() => {
-    _ = meg().post("/machines", m1)
+  with_m1(() => {
     for id in ["a_b", "a".repeat(33), "%ff", "m1%2F", "%00"] {
       expect outcome(meg().get("/machines/{id}")) == "404 not_found"
       expect outcome(caller("counter-cat").get("/machines/{id}")) == "403 forbidden"
@@ -73,8 +69,11 @@ test "an odd path names no machine, or no route" {
 test "machines are listed 100 at a time, in byte order, and a driver gets only its own" {
   with_server(() => {
     expect whole(meg().get("/machines")) == `200 {"items":[],"next":null}`
-    for i in 0..100 { expect create_with("m1", "m{i.zero_pad(2)}") == "201" }
-    _ = meg().post("/machines", m1.replace("m1", "Z").replace("driver-dan", "driver-dee"))
+    for i in 0..100 {
+      expect outcome(create_machine(m1_with("m1", "m{i.zero_pad(2)}"))) == "201"
+    }
+
+    _ = create_machine(m1_with("m1", "Z").replace("driver-dan", "driver-dee"))
 
     first = meg().get("/machines")
     expect first.int_at("items.size") == 100 and first.text_at("items.0.id") == "Z"
@@ -105,7 +104,7 @@ test "a list's query is checked, apart from unknown names" {
 
 test "reassignment moves access at once" {
   with_server(() => {
-    created = meg().post("/machines", m1)
+    created = create_machine(m1)
     expect whole(meg().post("/machines/m1/driver", `{"driver":"driver-dan"}`))
       == "200 {created.body}"
 
@@ -118,8 +117,7 @@ test "reassignment moves access at once" {
 }
 
 test "a reassignment is refused for its body, then its machine, then its driver" {
-  with_server(() => {
-    _ = meg().post("/machines", m1)
+  with_m1(() => {
     for id in ["m9", "%ff"] {
       expect outcome(meg().post("/machines/{id}/driver", `{}`)) == "400 missing_field"
       expect outcome(meg().post("/machines/{id}/driver", `{"driver":"x"}`)) == "404 not_found"
@@ -131,7 +129,7 @@ test "a reassignment is refused for its body, then its machine, then its driver"
 
 test "a reset names each slot once, and changes only the readings" {
   with_server(() => {
-    created = meg().post("/machines", m2)
+    created = create_machine(m2)
     a = `{"slot":"A","meter":99}`
     b = `{"slot":"B","meter":700000}`
     c = `{"slot":"C","meter":0}`

@@ -1,61 +1,64 @@
 // The spec's examples, a longer history, and who may call each route.
 import json
 import server/scenarios { anonymous, kill, start }
-import ./scene { caller, cat, col, dan, m1, m1_visit, meg, outcome, visit, whole, with_server }
+import ./scene {
+  caller, cat, col, correct_visit, count_bag, create_machine, dan, m1, m1_visit, m1_with, meg,
+  outcome, report_of, send_visit, settle_bag, visit, whole, with_bag, with_m1, with_server,
+}
 
 with scenarios
 
 test "examples 1 and 2: a wrapped meter, a missing item and a recount" {
   with_server(() => {
-    machine = meg().post("/machines", m1)
+    machine = create_machine(m1)
     expect machine.status() == 201 and machine.int_at("seq") == 0
 
     overfull = m1_visit.replace(`"added":12`, `"added":17`)
-    expect outcome(dan().post("/machines/m1/visits", overfull)) == "422 bad_stock"
-    booked = dan().post("/machines/m1/visits", m1_visit)
+    expect outcome(send_visit(overfull)) == "422 bad_stock"
+    booked = send_visit(m1_visit)
     expect booked.status() == 201 and booked.int_at("metered") == 600
     expect booked.json_at("slots.0")
       == `{"slot":"A1","meter":2,"found":5,"removed":1,"added":12,"sold":4,"missing":1,"stock":16}`
-    retried = dan().post("/machines/m1/visits", m1_visit)
+    retried = send_visit(m1_visit)
     expect retried.status() == 200 and retried.body == booked.body
 
     same_seal = `{"seq":2,"cashMeter":650,"seal":"S1",`
       + `"slots":[{"slot":"A1","meter":3,"found":15,"removed":0,"added":0}]}`
-    expect outcome(dan().post("/machines/m1/visits", same_seal)) == "409 seal_used"
+    expect outcome(send_visit(same_seal)) == "409 seal_used"
 
     sealed = cat().get("/bags/S1")
     expect sealed.text_at("state") == "sealed" and sealed.json_at("expected") == "null"
     expect outcome(cat().get("/machines/m1/report")) == "403 forbidden"
-    first = cat().post("/bags/S1/counts", `{"coins":{"25":22}}`)
+    first = count_bag(cat(), "S1", `{"25":22}`)
     expect first.status() == 201 and first.text_at("state") == "recount"
     expect ["expected", "counts", "variance"].all(name => first.json_at(name) == "null")
 
     kill()
     start([])
-    expect outcome(cat().post("/bags/S1/counts", `{"coins":{"25":24}}`)) == "409 already_counted"
-    second = col().post("/bags/S1/counts", `{"coins":{"100":5,"25":3,"10":2}}`)
+    expect outcome(count_bag(cat(), "S1", `{"25":24}`)) == "409 already_counted"
+    second = count_bag(col(), "S1", `{"100":5,"25":3,"10":2}`)
     expect second.status() == 201 and second.text_at("state") == "balanced"
     expect second.int_at("accepted") == 595 and second.int_at("variance") == -5
 
-    expect meg().get("/machines/m1/report").body
+    expect report_of("m1").body
       == `{"products":{"opening":10,"added":12,"removed":1,"sold":4,"missing":1,"stock":16},`
         + `"cash":{"metered":600,"unbagged":0,"open":0,"accepted":595,"variance":-5}}`
   })
 }
 
-fn cash_of_m1() -> Text { meg().get("/machines/m1/report").json_at("cash") }
-
 test "example 3: cash stays in the machine, and then its bag is lost" {
-  with_server(() => {
-    _ = meg().post("/machines", m1)
+  with_m1(() => {
     expect visit("m1", 1, 200, none).int_at("metered") == 300
-    expect cash_of_m1() == `{"metered":300,"unbagged":300,"open":0,"accepted":0,"variance":0}`
+    expect report_of("m1").json_at("cash")
+      == `{"metered":300,"unbagged":300,"open":0,"accepted":0,"variance":0}`
     expect visit("m1", 2, 400, "S1").int_at("metered") == 200
-    expect cash_of_m1() == `{"metered":500,"unbagged":0,"open":500,"accepted":0,"variance":0}`
+    expect report_of("m1").json_at("cash")
+      == `{"metered":500,"unbagged":0,"open":500,"accepted":0,"variance":0}`
 
-    settled = meg().post("/bags/S1/settle", `{"amount":0,"note":"lost"}`)
+    settled = settle_bag("S1", "0", "lost")
     expect settled.int_at("expected") == 500 and settled.int_at("variance") == -500
-    expect cash_of_m1() == `{"metered":500,"unbagged":0,"open":0,"accepted":0,"variance":-500}`
+    expect report_of("m1").json_at("cash")
+      == `{"metered":500,"unbagged":0,"open":0,"accepted":0,"variance":-500}`
   })
 }
 
@@ -69,19 +72,17 @@ fn a1_body(rest: Str, cash_meter: Int, meter: Int, found: Int, added: Int) -> Te
 // m1 has had four visits. S1 is balanced, S2 expects 600 since a correction, and A9 expects 650.
 // Dan's other machine, m10, has had one.
 fn with_history(scene: fn()) {
-  with_server(() => {
-    _ = meg().post("/machines", m1)
-    _ = dan().post("/machines/m1/visits", m1_visit)
-    _ = cat().post("/bags/S1/counts", `{"coins":{"25":22}}`)
-    _ = col().post("/bags/S1/counts", `{"coins":{"100":5,"25":3,"10":2}}`)
-    _ = dan().post("/machines/m1/visits", a1_body(`"seq":2,"seal":"S2"`, 800, 3, 12, 3))
-    _ = dan().post("/machines/m1/visits", a1_body(`"seq":3,"seal":null`, 1500, 9, 17, 0))
-    _ = meg().post("/machines/m1/visits/2/correct", a1_body(`"note":"typo"`, 1100, 6, 12, 8))
-    _ = dan().post("/machines/m1/visits", a1_body(`"seq":4,"seal":"A9"`, 1750, 11, 15, 5))
+  with_bag(() => {
+    _ = count_bag(cat(), "S1", `{"25":22}`)
+    _ = count_bag(col(), "S1", `{"100":5,"25":3,"10":2}`)
+    _ = send_visit(a1_body(`"seq":2,"seal":"S2"`, 800, 3, 12, 3))
+    _ = send_visit(a1_body(`"seq":3,"seal":null`, 1500, 9, 17, 0))
+    _ = correct_visit("2", a1_body(`"note":"typo"`, 1100, 6, 12, 8))
+    _ = send_visit(a1_body(`"seq":4,"seal":"A9"`, 1750, 11, 15, 5))
 
     m10 = `{"id":"m10","driver":"driver-dan","tolerance":0,"cashMeter":0,`
       + `"slots":[{"slot":"A1","capacity":10,"stock":10,"meter":0}]}`
-    _ = meg().post("/machines", m10)
+    _ = create_machine(m10)
     _ = dan().post("/machines/m10/visits", a1_body(`"seq":1,"seal":"S15"`, 300, 2, 8, 2))
     scene()
   })
@@ -91,11 +92,11 @@ test "a dispute is settled, and a visit from before a reset is corrected" {
   with_history(() => {
     rest_hidden = `"machine":null,"seq":null,"expected":null,"counts":null,`
       + `"accepted":null,"variance":null,"note":null}`
-    expect whole(cat().post("/bags/S2/counts", `{"coins":{"100":5}}`))
+    expect whole(count_bag(cat(), "S2", `{"100":5}`))
       == `201 {"seal":"S2","state":"recount",` + rest_hidden
-    expect whole(col().post("/bags/S2/counts", `{"coins":{"25":20}}`))
+    expect whole(count_bag(col(), "S2", `{"25":20}`))
       == `201 {"seal":"S2","state":"disputed",` + rest_hidden
-    expect whole(meg().post("/bags/S2/settle", `{"amount":500,"note":"Both counts agree"}`))
+    expect whole(settle_bag("S2", "500", "Both counts agree"))
       == `200 {"seal":"S2","state":"settled","machine":"m1","seq":2,"expected":600,"counts":[`
         + `{"counter":"counter-cat","coins":{"100":5},"total":500},`
         + `{"counter":"counter-col","coins":{"25":20},"total":500}],`
@@ -105,19 +106,19 @@ test "a dispute is settled, and a visit from before a reset is corrected" {
     expect whole(reset)
       == `200 {"id":"m1","driver":"driver-dan","tolerance":10,"cashMeter":0,`
         + `"slots":[{"slot":"A1","capacity":20,"stock":20,"meter":0}],"seq":4}`
-    expect whole(dan().post("/machines/m1/visits", a1_body(`"seq":5,"seal":null`, 200, 2, 17, 0)))
+    expect whole(send_visit(a1_body(`"seq":5,"seal":null`, 200, 2, 17, 0)))
       == `201 {"machine":"m1","driver":"driver-dan","seq":5,"cashMeter":200,"seal":null,`
         + `"metered":200,"slots":[{"slot":"A1","meter":2,"found":17,"removed":0,"added":0,`
         + `"sold":2,"missing":1,"stock":17}],"corrections":[]}`
 
     correction = a1_body(`"note":"Read from the old meters"`, 1800, 12, 15, 4)
-    expect whole(meg().post("/machines/m1/visits/4/correct", correction))
+    expect whole(correct_visit("4", correction))
       == `200 {"machine":"m1","driver":"driver-dan","seq":4,"cashMeter":1800,"seal":"A9",`
         + `"metered":300,"slots":[{"slot":"A1","meter":12,"found":15,"removed":0,"added":4,`
         + `"sold":3,"missing":-1,"stock":19}],"corrections":[{"manager":"manager-meg",`
         + `"note":"Read from the old meters","was":{"cashMeter":1750,`
         + `"slots":[{"slot":"A1","meter":11,"found":15,"removed":0,"added":5}]}}]}`
-    expect whole(meg().get("/machines/m1/report"))
+    expect whole(report_of("m1"))
       == `200 {"products":{"opening":10,"added":24,"removed":1,"sold":16,"missing":0,"stock":17},`
         + `"cash":{"metered":2100,"unbagged":200,"open":700,"accepted":1095,"variance":-105}}`
 
@@ -162,7 +163,7 @@ test "an idempotency key means nothing" {
     keyed = meg().with_header("idempotency-key", "k1")
     expect outcome(keyed.post("/machines", m1)) == "201"
     expect outcome(keyed.post("/machines", m1)) == "409 exists"
-    expect outcome(keyed.post("/machines", m1.replace("m1", "m3"))) == "201"
+    expect outcome(keyed.post("/machines", m1_with("m1", "m3"))) == "201"
     odd = meg().with_header("idempotency-key", "a b".repeat(200))
     expect outcome(odd.post("/machines", m1)) == "409 exists"
   })

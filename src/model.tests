@@ -1,7 +1,7 @@
 // Runs generated calls on the server and on a plain model, and compares them after each (P5).
 // The model is written from the spec. It keeps no totals, and calls none of the server's code.
 import json { Json }
-import server/scenarios { TestClient, kill, start }
+import server/scenarios { kill, start }
 import ./scene { caller, meg, outcome, whole, with_server }
 
 with scenarios

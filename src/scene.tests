@@ -52,6 +52,49 @@ pub const m1_visit = `{"seq":1,"cashMeter":500,"seal":"S1",`
 pub const m1_correction = `{"cashMeter":450,"note":"typo",`
   + `"slots":[{"slot":"A1","meter":1,"found":5,"removed":1,"added":10}]}`
 
+// m1's body, with one part of it replaced.
+pub fn m1_with(part: Str, replacement: Str) -> Text {
+  expect m1.contains(part)
+  m1.replace(part, replacement)
+}
+
+// Runs the scene with a machine like m1 under each of these ids.
+pub fn with_machines(ids: [Str], scene: fn()) {
+  with_server(() => {
+    for id in ids { expect create_machine(m1_with("m1", id)).status() == 201 }
+    scene()
+  })
+}
+
+pub fn with_m1(scene: fn()) { with_machines(["m1"], scene) }
+
+// Runs the scene after `m1_visit`, so there's one bag, S1, which expects 600 within 10.
+pub fn with_bag(scene: fn()) {
+  with_m1(() => {
+    expect send_visit(m1_visit).status() == 201
+    scene()
+  })
+}
+
+pub fn create_machine(body: Str) -> Reply { meg().post("/machines", body) }
+pub fn report_of(machine: Str) -> Reply { meg().get("/machines/{machine}/report") }
+
+// Dan sends a visit to m1, and Meg corrects one.
+pub fn send_visit(body: Str) -> Reply { dan().post("/machines/m1/visits", body) }
+
+pub fn correct_visit(seq: Str, body: Str) -> Reply {
+  meg().post("/machines/m1/visits/{seq}/correct", body)
+}
+
+// The coins, the amount and the note go into the body as they are, so they can be malformed.
+pub fn count_bag(counter: TestClient, seal: Str, coins: Str) -> Reply {
+  counter.post("/bags/{seal}/counts", `{"coins":` + coins + "}")
+}
+
+pub fn settle_bag(seal: Str, amount: Str, note: Str) -> Reply {
+  meg().post("/bags/{seal}/settle", `{"amount":` + amount + `,"note":"` + note + `"}`)
+}
+
 // Dan's visit to a machine like m1, which finds its slot as it was created.
 pub fn visit(machine: Str, seq: Int, cash_meter: Int, seal: Str?) -> Reply {
   body = json.object().put("seq", seq).put("cashMeter", cash_meter).opt_text("seal", seal)

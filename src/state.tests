@@ -61,7 +61,7 @@ test "the caps are the spec's, and no table has a lower one of its own" {
 }
 
 // What each bag expects, in the order of their seals, and then the unbagged cash.
-fn cash_of(state: State) -> List<Int> {
+fn expected_and_unbagged(state: State) -> List<Int> {
   state.bags.all().values().map(bag => Int(bag.expected)) + [state.machine("a").cash.unbagged]
 }
 
@@ -69,12 +69,12 @@ test "corrected cash belongs to the machine's next bag, however much later, or e
   var state = with_visits(["S3", none, none, "S1", "S2", none])
   _ = state.add_machine("a0", setup_for("dan"), true)
   _ = state.add_visit("a0", submission(1, "S4"))
-  expect cash_of(state) == [300, 100, 100, 100, 100]
-  expect cash_of(corrected(state, 1, 130)) == [270, 100, 130, 100, 100]
-  expect cash_of(corrected(state, 2, 230)) == [300, 100, 100, 100, 100]
-  expect cash_of(corrected(state, 4, 430)) == [330, 70, 100, 100, 100]
-  expect cash_of(corrected(state, 5, 530)) == [300, 130, 100, 100, 70]
-  expect cash_of(corrected(state, 6, 630)) == [300, 100, 100, 100, 130]
+  expect expected_and_unbagged(state) == [300, 100, 100, 100, 100]
+  expect expected_and_unbagged(corrected(state, 1, 130)) == [270, 100, 130, 100, 100]
+  expect expected_and_unbagged(corrected(state, 2, 230)) == [300, 100, 100, 100, 100]
+  expect expected_and_unbagged(corrected(state, 4, 430)) == [330, 70, 100, 100, 100]
+  expect expected_and_unbagged(corrected(state, 5, 530)) == [300, 130, 100, 100, 70]
+  expect expected_and_unbagged(corrected(state, 6, 630)) == [300, 100, 100, 100, 130]
 }
 
 test "a closed bag refuses just the corrections that would change what it expects" {
