@@ -7,7 +7,7 @@ import sys
 from concurrent.futures import ThreadPoolExecutor
 
 sys.path.insert(0, os.path.join(os.path.dirname(os.path.abspath(__file__)), "..", "test", "support"))
-from server import DRIVERS, Client, correction, machine, start, timed, visit
+from server import DRIVERS, Client, Server, correction, machine, timed, visit
 
 LIMIT = {"error": "limit"}
 TOTAL = 10_000 * 49_999_999
@@ -54,13 +54,8 @@ def check_stored():
     assert manager.get("/bags/S1")["expected"] == cash["metered"] == cash["open"] == TOTAL - 50_000
 
 
-server = start()
-try:
+with Server() as server:
     timed("visits", fill_visits)
     timed("corrections", fill_corrections)
-    server.kill()
-    server.wait()
-    server = timed("restart", start)
+    timed("restart", server.kill_and_restart)
     timed("reads", check_stored)
-finally:
-    server.kill()

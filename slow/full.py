@@ -8,8 +8,8 @@ import sys
 import time
 
 sys.path.insert(0, os.path.join(os.path.dirname(os.path.abspath(__file__)), "..", "test", "support"))
-from backups import check, restore, stop, take
-from server import DRIVERS, Client, machine, start, timed, visit
+from backups import check, restore, take
+from server import DRIVERS, Client, Server, machine, timed, visit
 
 MACHINES, VISITS_EACH = 2000, 250
 
@@ -66,18 +66,14 @@ def use():
 
 
 if __name__ == "__main__":
-    server = start()
-    try:
+    with Server() as server:
         timed("fill", fill)
-        print(*[line for line in open(f"/proc/{server.pid}/status") if "VmHWM" in line], end="")
-        server.kill()
-        server.wait()
-        server = timed("restart", start)
-        stop(server)
-        backup = timed("a backup", take)
-        assert timed("a check", lambda: check(backup))
-        assert timed("a restore", lambda: restore(backup))
-        server = start()
+        print(*[line for line in open(f"/proc/{server.process.pid}/status") if "VmHWM" in line], end="")
+        timed("restart", server.kill_and_restart)
+        server.stop()
+
+    backup = timed("a backup", take)
+    assert timed("a check", lambda: check(backup))
+    assert timed("a restore", lambda: restore(backup))
+    with Server():
         use()
-    finally:
-        server.kill()

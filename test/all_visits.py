@@ -1,21 +1,23 @@
 #!/usr/bin/env python3
 """Reaches the cap of 500,000 visits in all. Each is as small as can be, so that this is quick enough
 for every change. slow/full.py does it with the largest. Then it restores a backup of them all."""
+import functools
+import json
 import os
 import shutil
 import socket
 import sys
 
 sys.path.insert(0, os.path.join(os.path.dirname(os.path.abspath(__file__)), "support"))
-from backups import restore, stop, take
-from server import DRIVERS, PORT, Client, machine, start, timed, token
+from backups import restore, take
+from server import DRIVERS, PORT, Client, Server, small_figures, small_machine, timed, token
 
 MACHINES, VISITS_EACH, BATCH = 250, 2000, 20
 
 
+@functools.cache
 def visit_body(seq):
-    slot = '{"slot":"A","meter":0,"found":0,"removed":0,"added":0}'
-    return f'{{"seq":{seq},"cashMeter":{seq},"seal":null,"slots":[{slot}]}}'
+    return json.dumps({"seq": seq, "seal": None, **small_figures(seq)}, separators=(",", ":"))
 
 
 def request(number, seq):
@@ -53,20 +55,16 @@ def expect_full():
     driver.send("POST", "/machines/m0/visits", visit_body(VISITS_EACH), 200)
 
 
-server = start()
-try:
+with Server() as server:
     manager = Client("manager")
-    slots = [{"slot": "A", "capacity": 1, "stock": 0, "meter": 0}]
     for number in range(MACHINES + 1):
-        manager.post("/machines", {**machine(f"m{number}", DRIVERS[0]), "slots": slots}, 201)
+        manager.post("/machines", small_machine(f"m{number}"), 201)
     timed("visits", fill)
     expect_full()
+    server.stop()
 
-    stop(server)
-    backup = timed("a backup", take)
-    shutil.rmtree("data")
-    assert timed("a restore", lambda: restore(backup))
-    server = start()
+backup = timed("a backup", take)
+shutil.rmtree("data")
+assert timed("a restore", lambda: restore(backup))
+with Server():
     expect_full()
-finally:
-    server.kill()

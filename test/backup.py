@@ -11,19 +11,17 @@ import threading
 from pathlib import Path
 
 sys.path.insert(0, os.path.join(os.path.dirname(os.path.abspath(__file__)), "support"))
-from backups import check, contents, cut_journals, files, restore, stop, take
-from server import DRIVERS, Client, machine, start, visit
+from backups import check, contents, cut_journals, files, restore, take
+from server import DRIVERS, Client, Server, machine, small_figures, small_machine, visit
 
 VISITS = 2000
 
 
 def send_small_visits():
-    slots = [{"slot": "A", "capacity": 1, "stock": 0, "meter": 0}]
-    Client("manager").post("/machines", {**machine("m", DRIVERS[0]), "slots": slots}, 201)
+    Client("manager").post("/machines", small_machine("m"), 201)
     driver = Client(DRIVERS[0])
-    slots = [{"slot": "A", "meter": 0, "found": 0, "removed": 0, "added": 0}]
     for seq in range(1, VISITS + 1):
-        sent = {"seq": seq, "cashMeter": 100 * seq, "seal": f"S{seq}", "slots": slots}
+        sent = {"seq": seq, "seal": f"S{seq}", **small_figures(100 * seq)}
         driver.post("/machines/m/visits", sent, 201)
 
 
@@ -47,19 +45,19 @@ def broken_copy(folder):
 
 
 def a_copy_that_breaks_off():
-    with start() as server:
+    with Server() as server:
         send_small_visits()
-        stop(server)
+        server.stop()
     backup = take()
     broken = broken_copy(backup)
     is_restored = restore(broken)
-    with start():
+    with Server():
         expect_small_visits()
     assert not is_restored and not check(broken)
 
     shutil.rmtree("data")
     assert check(backup) and restore(backup)
-    with start():
+    with Server():
         expect_small_visits()
 
 
@@ -79,7 +77,7 @@ def a_copy_while_the_server_writes():
     ids = [f"busy-{number}" for number in range(8)]
     under_way, is_done = threading.Barrier(len(ids) + 1), threading.Event()
     earlier = take()
-    with start() as server, concurrent.futures.ThreadPoolExecutor(len(ids)) as pool:
+    with Server() as server, concurrent.futures.ThreadPoolExecutor(len(ids)) as pool:
         drivers = [pool.submit(keep_visiting, id, under_way, is_done) for id in ids]
         try:
             under_way.wait(60)
@@ -88,12 +86,12 @@ def a_copy_while_the_server_writes():
         finally:
             is_done.set()
         answered = [driver.result() for driver in drivers]
-        stop(server)
+        server.stop()
 
     backup = take()
     shutil.rmtree("data")
     assert restore(backup)
-    with start():
+    with Server():
         assert [Client("manager").get(f"/machines/{id}")["seq"] for id in ids] == answered
 
 
@@ -140,8 +138,8 @@ def data_behind_a_link(backup):
     assert [contents(kept) for kept in Path().glob("real folder.replaced-*")] == [before]
 
 
-with start() as empty:
-    stop(empty)
+with Server() as empty:
+    empty.stop()
 first = take()
 a_copy_that_breaks_off()
 a_copy_while_the_server_writes()

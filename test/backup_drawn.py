@@ -1,7 +1,6 @@
 #!/usr/bin/env python3
 """Whatever was recorded, and whatever then befalls the backup or the present data, a restore gives
 back every answer, or else ends in an error and changes nothing."""
-import json
 import os
 import random
 import shutil
@@ -10,21 +9,13 @@ import sys
 from pathlib import Path
 
 sys.path.insert(0, os.path.join(os.path.dirname(os.path.abspath(__file__)), "support"))
-from backups import check, contents, cut_journals, files, is_private, restore, stop, take
-from server import DRIVERS, Client, start
+from backups import check, contents, cut_journals, files, is_private, restore, take
+from server import DRIVERS, Client, Server, small_machine
 
 MACHINES = ["m0", "m1", "m2"]
 COUNTERS = ["counter-0", "counter-1"]
 CALLERS = ["manager", *COUNTERS, *DRIVERS[:2]]
 SEALS = [f"S{number}" for number in range(60)]
-
-
-def call(client, path, body=None):
-    method, text = ("GET", None) if body is None else ("POST", json.dumps(body).encode())
-    client.connection.request(method, path, text, client.headers)
-    reply = client.connection.getresponse()
-    assert reply.status < 500, path
-    return reply.status, json.loads(reply.read())
 
 
 def work(seed):
@@ -33,12 +24,10 @@ def work(seed):
     draw, clients, log = random.Random(seed), {name: Client(name) for name in CALLERS}, []
 
     def post(name, path, body):
-        log.append((name, path, body, call(clients[name], path, body)))
+        log.append((name, path, body, clients[name].call("POST", path, body)))
 
     for id in MACHINES:
-        slots = [{"slot": "A", "capacity": 20, "stock": 10, "meter": 0}]
-        setup = {"id": id, "driver": DRIVERS[0], "tolerance": 100, "cashMeter": 0, "slots": slots}
-        post("manager", "/machines", setup)
+        post("manager", "/machines", small_machine(id, capacity=20, stock=10, tolerance=100))
     for _ in range(100):
         path, bag = f"/machines/{draw.choice(MACHINES)}", f"/bags/{draw.choice(SEALS)}"
         now = clients["manager"].get(path)
@@ -65,20 +54,18 @@ def every_answer(log):
         last = Client("manager").get(f"/machines/{id}")["seq"]
         paths += [f"/machines/{id}/visits/{seq}" for seq in range(1, last + 2)]
     clients = {name: Client(name) for name in CALLERS}
-    shown = [call(client, path) for client in clients.values() for path in paths]
+    shown = [client.call("GET", path) for client in clients.values() for path in paths]
     sent = [(name, path, body) for name, path, body, (status, _) in log if status == 201]
-    return shown + [call(clients[name], path, body) for name, path, body in sent]
+    return shown + [clients[name].call("POST", path, body) for name, path, body in sent]
 
 
 def crash_and_recover(server):
-    server.kill()
-    server.wait()
-    with start() as recovered:
-        stop(recovered)
+    server.kill_and_restart()
+    server.stop()
 
 
 def a_restore_gives_every_answer(seed, end, mishap):
-    with start() as server:
+    with Server() as server:
         log = work(seed)
         answers = every_answer(log)
         end(server)
@@ -86,14 +73,14 @@ def a_restore_gives_every_answer(seed, end, mishap):
     backup = take()
     assert check(backup) and contents("data") == present
 
-    with start():
+    with Server():
         later = work(seed + 100)
     mishap()
     assert restore(backup)
-    with start() as server:
+    with Server() as server:
         assert every_answer(log) == answers, seed
         assert work(seed + 100) == later, seed
-        stop(server)
+        server.stop()
     return backup
 
 
@@ -145,7 +132,7 @@ def other_users_are_kept_out():
     assert restore(backup, "umask 0") and is_private("data")
 
 
-ends = [stop, crash_and_recover, lambda server: stop(server, signal.SIGINT)]
+ends = [Server.stop, crash_and_recover, lambda server: server.stop(signal.SIGINT)]
 mishaps = [lambda: shutil.rmtree("data"), lambda: cut_journals("data"), lambda: None]
 taken = [a_restore_gives_every_answer(*case) for case in zip(range(3), ends, mishaps)]
 damage_ends_in_an_error(taken[-1], taken[0])

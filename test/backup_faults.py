@@ -10,8 +10,8 @@ import sys
 from pathlib import Path
 
 sys.path.insert(0, os.path.join(os.path.dirname(os.path.abspath(__file__)), "support"))
-from backups import check, contents, is_private, stop, take
-from server import DRIVERS, Client, machine, start, visit
+from backups import check, contents, is_private, take
+from server import DRIVERS, Client, Server, machine, visit
 
 CALLS = "/^(mkdir|mkdirat|write|fsync|rename|renameat|renameat2|wait4)$"
 ERROR, FAULTS = "error=EIO", ["signal=TERM", "signal=KILL"]
@@ -77,7 +77,7 @@ def try_every_fault(arguments, made, is_whole, present=True):
 
 def stop_without_reserves(server):
     """Leaves out the files that only set disk space aside, since they'd take most of the time."""
-    stop(server)
+    server.stop()
     for name in ["state.room", "store/room"]:
         os.remove(f"data/{name}")
 
@@ -86,11 +86,11 @@ if not shutil.which("strace") or subprocess.run(["strace", "true"], capture_outp
     Path(os.environ["SKIP_FILE"]).write_text("strace doesn't run here")
     sys.exit()
 
-with start() as server:
+with Server() as server:
     Client("manager").post("/machines", machine("m", DRIVERS[0]), 201)
     stop_without_reserves(server)
 earlier, backed_up = take(), contents("data")
-with start() as server:
+with Server() as server:
     Client(DRIVERS[0]).post("/machines/m/visits", visit(1, "S1"), 201)
     stop_without_reserves(server)
 

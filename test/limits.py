@@ -5,7 +5,7 @@ import os
 import sys
 
 sys.path.insert(0, os.path.join(os.path.dirname(os.path.abspath(__file__)), "support"))
-from server import DRIVERS, Client, correction, machine, start, timed, visit
+from server import DRIVERS, Client, Server, correction, machine, timed, visit
 
 LIMIT = {"error": "limit"}
 
@@ -71,16 +71,11 @@ def check_body_sizes():
     Client("manager").send("POST", "/machines", b" " * 5_000_000, 413)
 
 
-server = start()
-try:
+with Server() as server:
     timed("machines", fill_machines)
     timed("visits", fill_visits)
-    server.kill()
-    server.wait()
-    server = timed("restart", start)
+    timed("restart", server.kill_and_restart)
     timed("reads", check_stored)
     check_blindness()
     timed("corrections", fill_corrections)
     check_body_sizes()
-finally:
-    server.kill()

@@ -9,12 +9,11 @@ import tarfile
 
 SUPPORT = os.path.join(os.path.dirname(os.path.abspath(__file__)), "support")
 sys.path.insert(0, SUPPORT)
-from server import DRIVERS, Client, start
+from server import DRIVERS, Client, Server, small_figures, small_machine
 
 
 def figures(cents, meter, added=0):
-    slot = {"slot": "A", "meter": meter, "found": 5, "removed": 0, "added": added}
-    return {"cashMeter": cents, "slots": [slot]}
+    return small_figures(cents, meter, found=5, added=added)
 
 
 # Each machine's first visit is followed by a reset to these readings, and perhaps by two more visits.
@@ -28,9 +27,7 @@ HISTORY = {
 def write_history():
     manager, driver = Client("manager"), Client(DRIVERS[0])
     for id, (reset, is_visited_again) in HISTORY.items():
-        slots = [{"slot": "A", "capacity": 20, "stock": 10, "meter": 0}]
-        setup = {"id": id, "driver": DRIVERS[0], "tolerance": 0, "cashMeter": 0, "slots": slots}
-        manager.post("/machines", setup, 201)
+        manager.post("/machines", small_machine(id, capacity=20, stock=10), 201)
         driver.post(f"/machines/{id}/visits", {"seq": 1, "seal": None, **figures(600, 4)}, 201)
         manager.post(f"/machines/{id}/reset", reset, 200)
         if is_visited_again:
@@ -71,18 +68,13 @@ def check_corrected():
 if __name__ == "__main__":
     with tarfile.open(os.path.join(SUPPORT, "old_data.tar.gz")) as saved:
         saved.extractall()
-    server = start()
-    try:
+    with Server() as server:
         check_lists()
 
         # Each of these leaves one machine's first visit with just the readings of its reset.
         correct_first_visits(figures(500, 4))
         correct_first_visits(figures(600, 3))
-        server.kill()
-        server.wait()
-        server = start()
+        server.kill_and_restart()
         correct_first_visits(figures(450, 2, added=2))
         check_corrected()
         check_lists()
-    finally:
-        server.kill()

@@ -1,9 +1,8 @@
-"""Takes, checks and restores backups of the folder that `server.start` uses, by running README.md's
+"""Takes, checks and restores backups of the folder that `Server` uses, by running README.md's
 steps just as they're shown."""
 import hashlib
 import os
 import re
-import signal
 import subprocess
 import time
 from pathlib import Path
@@ -47,11 +46,6 @@ def check(backup):
 
 def restore(backup, setup=""):
     return run("restore", backup, setup) is not None
-
-
-def stop(server, how=signal.SIGTERM):
-    server.send_signal(how)
-    assert server.wait(60) == 0
 
 
 def files(folder):

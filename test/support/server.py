@@ -1,10 +1,13 @@
-"""Runs the built program, which PROGRAM names, on PORT, and makes the largest calls to it."""
+"""Runs the built program, which PROGRAM names, on PORT, and makes calls to it, with the smallest bodies
+or the largest."""
 import http.client
 import json
 import os
+import signal
 import subprocess
 import time
 
+PROGRAM = os.path.abspath(os.environ["PROGRAM"])
 PORT = int(os.environ["PORT"])
 DRIVERS = [f"driver-{n}" for n in range(5)]
 NAMES = ["manager", "counter-0", "counter-1", *DRIVERS]
@@ -15,23 +18,34 @@ def token(name):
     return f"{name}-0123456789abcdef"
 
 
-class Server(subprocess.Popen):
+class Server:
+    """Runs on the folder `data` inside a `with`, whose end kills it if it hasn't been stopped."""
+
+    def __enter__(self):
+        self._start()
+        return self
+
     def __exit__(self, *error):
-        """The end of a `with` kills it, if it's still running."""
         self.kill()
-        super().__exit__(*error)
 
+    def _start(self):
+        tokens = ",".join(f"{name}:{token(name)}" for name in NAMES)
+        env = {**os.environ, "DATA": "data", "TOKENS": tokens}
+        with open("server.log", "a") as log:
+            self.process = subprocess.Popen([PROGRAM], env=env, stdout=subprocess.PIPE, stderr=log)
+        assert self.process.stdout.readline().startswith(b"ready"), open("server.log").read()[-2000:]
 
-def start():
-    tokens = ",".join(f"{name}:{token(name)}" for name in NAMES)
-    server = Server(
-        [os.environ["PROGRAM"]],
-        env={**os.environ, "DATA": "data", "TOKENS": tokens},
-        stdout=subprocess.PIPE,
-        stderr=open("server.log", "a"),
-    )
-    assert server.stdout.readline().startswith(b"ready"), open("server.log").read()[-2000:]
-    return server
+    def stop(self, how=signal.SIGTERM):
+        self.process.send_signal(how)
+        assert self.process.wait(60) == 0
+
+    def kill(self):
+        self.process.kill()
+        self.process.wait()
+
+    def kill_and_restart(self):
+        self.kill()
+        self._start()
 
 
 class Client:
@@ -39,18 +53,25 @@ class Client:
         self.headers = {"authorization": f"Bearer {token(name)}"}
         self.connection = http.client.HTTPConnection("127.0.0.1", PORT, timeout=60)
 
-    def send(self, method, path, body, status):
-        self.connection.request(method, path, body, self.headers)
+    def call(self, method, path, body=None):
+        """Returns the status, which is never a 5xx, and the answer. A dict is sent as JSON."""
+        sent = json.dumps(body).encode() if isinstance(body, dict) else body
+        self.connection.request(method, path, sent, self.headers)
         reply = self.connection.getresponse()
         text = reply.read()
-        assert reply.status == status, (method, path, reply.status, text[:200])
-        return json.loads(text)
+        assert reply.status < 500, (method, path, reply.status, text[:200])
+        return reply.status, json.loads(text)
+
+    def send(self, method, path, body, status):
+        got, answer = self.call(method, path, body)
+        assert got == status, (method, path, got, str(answer)[:200])
+        return answer
 
     def get(self, path, status=200):
         return self.send("GET", path, None, status)
 
     def post(self, path, body, status):
-        return self.send("POST", path, json.dumps(body).encode(), status)
+        return self.send("POST", path, body, status)
 
     def listed(self, path):
         """Pages through a list whose path ends in ? or &."""
@@ -62,6 +83,18 @@ class Client:
 
     def count_listed(self, path):
         return sum(1 for _ in self.listed(path))
+
+
+def small_machine(id, capacity=1, stock=0, tolerance=0):
+    """The first driver's, with one slot, A."""
+    slots = [{"slot": "A", "capacity": capacity, "stock": stock, "meter": 0}]
+    return {**machine(id, DRIVERS[0]), "tolerance": tolerance, "slots": slots}
+
+
+def small_figures(cents, meter=0, found=0, added=0):
+    """What a visit, a correction or a reset of such a machine reads."""
+    slot = {"slot": "A", "meter": meter, "found": found, "removed": 0, "added": added}
+    return {"cashMeter": cents, "slots": [slot]}
 
 
 def machine(id, driver):
