@@ -8,7 +8,7 @@ import sys
 import time
 
 sys.path.insert(0, os.path.join(os.path.dirname(os.path.abspath(__file__)), "..", "test", "support"))
-from backups import check, restore, take
+from backups import check, project_folder, restore, take
 from server import DRIVERS, Client, Server, machine, timed, visit
 
 MACHINES, VISITS_EACH = 2000, 250
@@ -66,14 +66,15 @@ def use():
 
 
 if __name__ == "__main__":
-    with Server() as server:
-        timed("fill", fill)
-        print(*[line for line in open(f"/proc/{server.process.pid}/status") if "VmHWM" in line], end="")
-        timed("restart", server.kill_and_restart)
-        server.stop()
+    with project_folder():
+        with Server() as server:
+            timed("fill", fill)
+            print(*[line for line in open(f"/proc/{server.process.pid}/status") if "VmHWM" in line], end="")
+            timed("restart", server.kill_and_restart)
+            server.stop()
 
-    backup = timed("a backup", take)
-    assert timed("a check", lambda: check(backup))
-    assert timed("a restore", lambda: restore(backup))
-    with Server():
-        use()
+        backup = timed("a backup", take)
+        assert timed("a check", lambda: check(backup))
+        assert timed("a restore", lambda: restore(backup))
+        with Server():
+            use()

@@ -9,7 +9,7 @@ import socket
 import sys
 
 sys.path.insert(0, os.path.join(os.path.dirname(os.path.abspath(__file__)), "support"))
-from backups import restore, take
+from backups import project_folder, restore, take
 from server import DRIVERS, PORT, Client, Server, small_figures, small_machine, timed, token
 
 MACHINES, VISITS_EACH, BATCH = 250, 2000, 20
@@ -55,16 +55,17 @@ def expect_full():
     driver.send("POST", "/machines/m0/visits", visit_body(VISITS_EACH), 200)
 
 
-with Server() as server:
-    manager = Client("manager")
-    for number in range(MACHINES + 1):
-        manager.post("/machines", small_machine(f"m{number}"), 201)
-    timed("visits", fill)
-    expect_full()
-    server.stop()
+with project_folder():
+    with Server() as server:
+        manager = Client("manager")
+        for number in range(MACHINES + 1):
+            manager.post("/machines", small_machine(f"m{number}"), 201)
+        timed("visits", fill)
+        expect_full()
+        server.stop()
 
-backup = timed("a backup", take)
-shutil.rmtree("data")
-assert timed("a restore", lambda: restore(backup))
-with Server():
-    expect_full()
+    backup = timed("a backup", take)
+    shutil.rmtree("data")
+    assert timed("a restore", lambda: restore(backup))
+    with Server():
+        expect_full()

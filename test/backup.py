@@ -1,17 +1,17 @@
 #!/usr/bin/env python3
 """Tries the two ways in which a plain copy of DATA goes wrong: it breaks off, or the server is
-writing meanwhile. Then makes the other mistakes that whoever keeps the backups might."""
+writing meanwhile. Then makes the other mistakes that whoever keeps the backups might. Each scenario
+starts in a new folder, and sets up all that it needs."""
 import concurrent.futures
 import itertools
 import os
 import shutil
-import subprocess
 import sys
 import threading
 from pathlib import Path
 
 sys.path.insert(0, os.path.join(os.path.dirname(os.path.abspath(__file__)), "support"))
-from backups import check, contents, cut_journals, files, restore, take
+from backups import check, contents, cut_journals, files, project_folder, restore, run_tool, take
 from server import DRIVERS, Client, Server, machine, small_figures, small_machine, visit
 
 VISITS = 2000
@@ -42,6 +42,17 @@ def broken_copy(folder):
     whole = fullest.read_bytes()
     (copy / fullest.name).write_bytes(whole[: len(whole) // 2])
     return copy
+
+
+def back_up_an_empty_store():
+    with Server() as server:
+        server.stop()
+    return take()
+
+
+def put_data_behind_a_link():
+    os.rename("data", "real folder")
+    os.symlink("real folder", "data")
 
 
 def a_copy_that_breaks_off():
@@ -76,7 +87,7 @@ def keep_visiting(id, under_way, is_done):
 def a_copy_while_the_server_writes():
     ids = [f"busy-{number}" for number in range(8)]
     under_way, is_done = threading.Barrier(len(ids) + 1), threading.Event()
-    earlier = take()
+    earlier = back_up_an_empty_store()
     with Server() as server, concurrent.futures.ThreadPoolExecutor(len(ids)) as pool:
         drivers = [pool.submit(keep_visiting, id, under_way, is_done) for id in ids]
         try:
@@ -95,19 +106,17 @@ def a_copy_while_the_server_writes():
         assert [Client("manager").get(f"/machines/{id}")["seq"] for id in ids] == answered
 
 
-def tool(*arguments, **settings):
-    command = [sys.executable, "backup.py", *map(str, arguments)]
-    return subprocess.run(command, env={**os.environ, **settings}, capture_output=True, text=True)
-
-
 def expect_refused(why, *arguments, **settings):
     before = sorted(os.listdir()), contents("data"), contents("backups")
-    done = tool(*arguments, **settings)
+    done = run_tool(*arguments, **settings)
     assert done.returncode == 1 and why in done.stderr, done
     assert (sorted(os.listdir()), contents("data"), contents("backups")) == before
 
 
-def the_wrong_folder(backup):
+def the_wrong_folder(is_linked):
+    backup = back_up_an_empty_store()
+    if is_linked:
+        put_data_behind_a_link()
     expect_refused("never replaced", "take", "data", backup)
     expect_refused("inside DATA", "take", "data", "data/backup")
     expect_refused("stopped cleanly", "take", "mistyped", "backups/new")
@@ -121,28 +130,33 @@ def the_wrong_folder(backup):
     expect_refused("doesn't open", "take", "damaged", "backups/new")
 
 
-def a_start_during_a_step(backup):
+def a_start_during_a_step(is_linked):
     """Each step's trial of the server first tries to start it on DATA, and expects 3, for busy."""
+    backup = back_up_an_empty_store()
+    if is_linked:
+        put_data_behind_a_link()
     Path("eager").write_text('#!/bin/sh\nDATA=data timeout 30 tmp/main\n[ $? = 3 ] && exec tmp/main\n')
     Path("eager").chmod(0o700)
     for arguments in [("take", "data", "backups/eager"), ("restore", backup, "data")]:
-        done = tool(*arguments, PROGRAM="eager")
+        done = run_tool(*arguments, PROGRAM="eager")
         assert done.returncode == 0, done
 
 
-def data_behind_a_link(backup):
-    os.rename("data", "real folder")
-    os.symlink("real folder", "data")
+def data_behind_a_link():
+    backup = back_up_an_empty_store()
+    with Server() as server:
+        Client("manager").post("/machines", small_machine("m"), 201)
+        server.stop()
+    put_data_behind_a_link()
     before = contents("data")
     assert restore(backup) and os.path.islink("data") and contents("data") != before
     assert [contents(kept) for kept in Path().glob("real folder.replaced-*")] == [before]
 
 
-with Server() as empty:
-    empty.stop()
-first = take()
-a_copy_that_breaks_off()
-a_copy_while_the_server_writes()
-data_behind_a_link(first)
-a_start_during_a_step(first)
-the_wrong_folder(first)
+for scenario in [a_copy_that_breaks_off, a_copy_while_the_server_writes, data_behind_a_link]:
+    with project_folder():
+        scenario()
+for scenario in [a_start_during_a_step, the_wrong_folder]:
+    for is_linked in [False, True]:
+        with project_folder():
+            scenario(is_linked)

@@ -9,7 +9,7 @@ import sys
 from pathlib import Path
 
 sys.path.insert(0, os.path.join(os.path.dirname(os.path.abspath(__file__)), "support"))
-from backups import check, contents, cut_journals, files, is_private, restore, take
+from backups import check, contents, cut_journals, files, is_private, project_folder, restore, take
 from server import DRIVERS, Client, Server, small_machine
 
 MACHINES = ["m0", "m1", "m2"]
@@ -134,7 +134,11 @@ def other_users_are_kept_out():
 
 ends = [Server.stop, crash_and_recover, lambda server: server.stop(signal.SIGINT)]
 mishaps = [lambda: shutil.rmtree("data"), lambda: cut_journals("data"), lambda: None]
-taken = [a_restore_gives_every_answer(*case) for case in zip(range(3), ends, mishaps)]
-damage_ends_in_an_error(taken[-1], taken[0])
-running_out_of_room_harms_nothing(taken[0])
-other_users_are_kept_out()
+
+# These share one folder on purpose. Each history goes on from the one before, and the last three
+# parts need the data and the backups that they leave.
+with project_folder():
+    taken = [a_restore_gives_every_answer(*case) for case in zip(range(3), ends, mishaps)]
+    damage_ends_in_an_error(taken[-1], taken[0])
+    running_out_of_room_harms_nothing(taken[0])
+    other_users_are_kept_out()

@@ -10,7 +10,7 @@ import sys
 from pathlib import Path
 
 sys.path.insert(0, os.path.join(os.path.dirname(os.path.abspath(__file__)), "support"))
-from backups import check, contents, is_private, take
+from backups import check, contents, is_private, project_folder, run_tool, take
 from server import DRIVERS, Client, Server, machine, visit
 
 CALLS = "/^(mkdir|mkdirat|write|fsync|rename|renameat|renameat2|wait4)$"
@@ -20,8 +20,7 @@ ERROR, FAULTS = "error=EIO", ["signal=TERM", "signal=KILL"]
 def traced(arguments, *options):
     """Runs backup.py, and returns how it ended and the calls that it made before it printed that."""
     strace = ["strace", "-o", "tmp/trace", "-y", "-e", f"trace={CALLS}", *options]
-    env = {**os.environ, "TMPDIR": os.path.abspath("tmp")}
-    done = subprocess.run([*strace, sys.executable, "-IB", "backup.py", *arguments], env=env, capture_output=True)
+    done = run_tool(*arguments, under=strace)
     return done, re.findall(r"^(?!write\([12]<)(\w+)\((.*)", Path("tmp/trace").read_text(), re.MULTILINE)
 
 
@@ -68,7 +67,7 @@ def try_every_fault(arguments, made, is_whole, present=True):
         assert all(after[name] == before[name] for name in before if name != made), case
         assert all(is_private(f"work/{name}") for name in after), case
         if fault == ERROR and done.returncode != 0:
-            assert done.stderr.startswith(b"error: ") and after == before, case
+            assert done.stderr.startswith("error: ") and after == before, case
         elif done.returncode == 0 or after.get(made) != before.get(made):
             assert is_whole(after[made]), case
             kept = [after[name] for name in after if ".replaced-" in name]
@@ -86,15 +85,16 @@ if not shutil.which("strace") or subprocess.run(["strace", "true"], capture_outp
     Path(os.environ["SKIP_FILE"]).write_text("strace doesn't run here")
     sys.exit()
 
-with Server() as server:
-    Client("manager").post("/machines", machine("m", DRIVERS[0]), 201)
-    stop_without_reserves(server)
-earlier, backed_up = take(), contents("data")
-with Server() as server:
-    Client(DRIVERS[0]).post("/machines/m/visits", visit(1, "S1"), 201)
-    stop_without_reserves(server)
+with project_folder():
+    with Server() as server:
+        Client("manager").post("/machines", machine("m", DRIVERS[0]), 201)
+        stop_without_reserves(server)
+    earlier, backed_up = take(), contents("data")
+    with Server() as server:
+        Client(DRIVERS[0]).post("/machines/m/visits", visit(1, "S1"), 201)
+        stop_without_reserves(server)
 
-try_every_fault(["take", "work/data", "work/new"], "new", lambda _: check("work/new"))
-for present in [True, False]:
-    restore = ["restore", "work/earlier", "work/data"]
-    try_every_fault(restore, "data", lambda restored: restored == backed_up, present)
+    try_every_fault(["take", "work/data", "work/new"], "new", lambda _: check("work/new"))
+    for present in [True, False]:
+        restore = ["restore", "work/earlier", "work/data"]
+        try_every_fault(restore, "data", lambda restored: restored == backed_up, present)
