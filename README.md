@@ -1,31 +1,87 @@
 # Vending route cash reconciler
 
-An HTTP service that reconciles vending routes. Drivers record refills, meter readings and sealed
-cash bags, counters count the bags without knowing what to expect, and managers settle differences
-and correct mistyped visits. SPEC.md has the routes and rules, and NOTES.md the choices made where
-it's silent.
+This is an HTTP service for a business that runs vending machines. It shows whether any items or cash
+went missing on the way from a machine to the office.
+
+A driver records each visit to a machine, and seals its cash in a bag. The machine's meters say what
+that bag should hold. A counter then counts it blind, which means that they aren't told that amount.
+If the count is off, another counter recounts the bag. Managers settle the bags that are disputed or
+lost, correct mistyped visits, and read each machine's report. SPEC.md has every route and rule, and
+NOTES.md has the rules that must always hold and the choices made where the spec is silent.
 
 ## Running it
-    stet build
-    PORT=8080 DATA=data TOKENS=manager-meg:[REDACTED],driver-dan:[REDACTED] tmp/main
+Build the server and start it. It listens on 127.0.0.1, keeps its data in the folder DATA, and prints
+`ready` once it's up. TOKENS gives each caller a secret token, and a caller's name begins with their
+role.
 
-It listens on 127.0.0.1. Create a machine, visit it, correct the visit, and read its report and
-its bags:
+```sh
+stet build
+TOKENS=manager-meg:[REDACTED],driver-dan:[REDACTED],counter-cat:[REDACTED] \
+  PORT=8080 DATA=data tmp/main
+```
 
-    curl 127.0.0.1:8080/machines --oauth2-bearer [REDACTED] --json '{"id":"m1",
-      "driver":"driver-dan","tolerance":10,"cashMeter":0,
-      "slots":[{"slot":"A1","capacity":20,"stock":10,"meter":0}]}'
-    curl 127.0.0.1:8080/machines/m1/visits --oauth2-bearer [REDACTED] --json '{"seq":1,
-      "cashMeter":600,"seal":"S1","slots":[{"slot":"A1","meter":4,"found":5,"removed":1,"added":12}]}'
-    curl 127.0.0.1:8080/machines/m1/visits/1/correct --oauth2-bearer [REDACTED] --json '{
-      "cashMeter":650,"slots":[{"slot":"A1","meter":4,"found":5,"removed":1,"added":12}],
-      "note":"Checked against the route card"}'
-    curl 127.0.0.1:8080/machines/m1/report --oauth2-bearer [REDACTED]
-    curl '127.0.0.1:8080/bags?machine=m1' --oauth2-bearer [REDACTED]
+### One bag, from its visit to the report
+Run these commands in another terminal, on a server that has no data yet. Each is followed by its
+answer, with line breaks added. Money is in cents.
 
-With all 500,000 visits stored, each of 100 slots, it took about 150 MB of memory and started in
-under a second. Even an empty store sets aside about 100 MB of disk. With 500,000 bags stored, a page
-of one machine's 10,000 took under 10 ms. A backup of the full store took 11 s, and a restore 8 s.
+Meg, a manager, sets up a machine with 10 items in its one slot. A count may be off by 10 cents.
+
+```sh
+curl 127.0.0.1:8080/machines --oauth2-bearer [REDACTED] --json '{
+  "id":"m1","driver":"driver-dan","tolerance":10,"cashMeter":0,
+  "slots":[{"slot":"A1","capacity":20,"stock":10,"meter":0}]}'
+```
+```json
+{"id":"m1","driver":"driver-dan","tolerance":10,"cashMeter":0,
+ "slots":[{"slot":"A1","capacity":20,"stock":10,"meter":0}],"seq":0}
+```
+
+Dan, its driver, reads the meters, refills the slot and seals the cash in bag S1. The machine sold 4
+items and he finds only 5, so one is missing.
+
+```sh
+curl 127.0.0.1:8080/machines/m1/visits --oauth2-bearer [REDACTED] --json '{
+  "seq":1,"cashMeter":600,"seal":"S1",
+  "slots":[{"slot":"A1","meter":4,"found":5,"removed":1,"added":12}]}'
+```
+```json
+{"machine":"m1","driver":"driver-dan","seq":1,"cashMeter":600,"seal":"S1","metered":600,
+ "slots":[{"slot":"A1","meter":4,"found":5,"removed":1,"added":12,"sold":4,"missing":1,"stock":16}],
+ "corrections":[]}
+```
+
+Cat, a counter, looks up the bag. She can't see where it came from or what it should hold.
+
+```sh
+curl 127.0.0.1:8080/bags/S1 --oauth2-bearer [REDACTED]
+```
+```json
+{"seal":"S1","state":"sealed","machine":null,"seq":null,"expected":null,"counts":null,
+ "accepted":null,"variance":null,"note":null}
+```
+
+She sends how many coins she found of each value. They come to 595, which is close enough to 600. So
+the bag is closed as `balanced`, and only now does she see all of it.
+
+```sh
+curl 127.0.0.1:8080/bags/S1/counts --oauth2-bearer [REDACTED] --json '{
+  "coins":{"100":5,"25":3,"10":2}}'
+```
+```json
+{"seal":"S1","state":"balanced","machine":"m1","seq":1,"expected":600,
+ "counts":[{"counter":"counter-cat","coins":{"100":5,"25":3,"10":2},"total":595}],
+ "accepted":595,"variance":-5,"note":null}
+```
+
+Meg reads the machine's report. It shows the missing item and the 5 cents that the bag was short.
+
+```sh
+curl 127.0.0.1:8080/machines/m1/report --oauth2-bearer [REDACTED]
+```
+```json
+{"products":{"opening":10,"added":12,"removed":1,"sold":4,"missing":1,"stock":16},
+ "cash":{"metered":600,"unbagged":0,"open":0,"accepted":595,"variance":-5}}
+```
 
 ## Backups
 A backup is taken while the server is stopped. Run these steps in this folder, after `stet build`, as
@@ -79,6 +135,10 @@ remove it. If this step fails, `data` is as it was.
 - The server isn't told of these backups, so its log still says that it knows of none.
 
 ## Limits
+- The server holds up to 2,000 machines and 500,000 visits, and SPEC.md has the other caps. With all
+  of those visits stored, each of 100 slots, it took about 150 MB of memory and started in under a
+  second. A page of one machine's bags took under 10 ms, a backup 11 s and a restore 8 s.
+- Even an empty store sets aside about 100 MB of disk.
 - A POST that has a cookie, isn't labeled as JSON and comes from another site, by its `sec-fetch-site`
   or `origin`, gets 401 even with a good token. Send `content-type: application/json` to avoid that.
 - Data saved before corrections existed has no record of resets. There, a reset is taken to have been
