@@ -154,106 +154,42 @@ remove it. If this step fails, `data` is as it was.
   `bag_closed`, so correct a visit before settling its bag.
 
 ## What's proved
-Numbers such as P1 and R12 are those of SPEC.md's promises and rules.
+`stet prove --thorough` proves these for every input:
+- **No change loses an item or a cent.** A machine's totals go on adding up, its cash totals match
+  its bags, and no slot is filled past its capacity.
+- **A visit is booked once, by its own figures.** Its seal is new, and its bag expects all of the
+  machine's unbagged cash. Sending the visit again changes nothing.
+- **Counting is blind.** When a counter looks up, lists or counts bags, they're shown only each
+  one's seal and state, unless it's closed and they counted it. A refused count gives nothing away.
+- **A count is judged fairly.** A counter counts a bag at most once, and balances it exactly when
+  the total is within its machine's tolerance.
+- **History stays.** No machine, visit or bag is deleted, and counts and closed bags never change. A
+  visit changes only when it or the one before it is corrected, and replaced figures stay on record.
+- **A correction carries forward.** The next visit is measured from the new figures, or the machine
+  takes them if there's no next visit. A reset in between keeps its readings.
+- **Drivers keep to their own machines** on the routes that are open to them.
+- **The store accepts what the spec allows, and nothing else,** when it's given a new machine, a
+  reassignment, a reset, a visit, a count or a settlement.
 
-Of four functions, for every input:
-- **A slot** (P1, src/slots.stet) is accepted exactly when its meter advanced by under 500,000, no
-  more were removed than found, and both what was found and what's left fit. Its items then add up.
-- **Bagging** (P2, src/cash.stet) neither makes nor loses a cent. A seal takes all of the unbagged
-  cash, and without one none is bagged.
-- **A count** (P3, src/bags.stet) is allowed exactly when the bag is sealed or up for a recount, and
-  the counter is new to it. It balances the bag exactly when it's within tolerance, and a refusal
-  changes nothing.
-- **A counter's view** (P4, src/bag_views.stet) is the manager's if the bag is closed and they
-  counted it, and otherwise only the seal and the state.
+The proofs trust Stet's own libraries. They begin after a request has been read and end before its
+answer is written, and they say nothing of a call that panics. They cover each change, and don't check
+the data that's already stored.
 
-Of every change that any route can save (src/rules.stet, which also checks these at run time):
-- A machine's totals account for every item and every cent (P5). Its open, accepted and variance
-  totals are the sums over its bags.
-- No slot is filled past its capacity. A machine's tolerance, slot names, capacities and opening
-  stock never change, and a reassignment changes nothing else in it.
-- Only a new visit or a correction changes a machine's stock, its product totals, or its metered or
-  unbagged cash. Any other change to its readings is recorded as a reset.
-- A new visit takes the machine's next `seq`. It changes the stock and totals by just its own figures
-  (R2, R5 and R6), and its readings become the machine's.
-- A corrected visit keeps its driver, its seal and the readings and stock that it started from. The
-  replaced figures are added to its record (src/correction_rules.stet).
-- After a correction, the next visit is measured from the new figures. If there's no next visit, the
-  machine takes them. A reset in between keeps its readings. The product totals and the metered cash
-  change by just as much as those visits did.
-- A new visit's seal has no bag yet, and its bag is saved in the same change. Every new bag is such a
-  visit's, starts sealed, and expects all of the unbagged cash.
-- An open bag changes only by being settled, by one count that's judged against its own machine's
-  tolerance, or with a correction to that machine, which leaves its state and counts alone.
-- No machine, visit or bag is deleted. A count, a closed bag and an entry in a visit's record never
-  change, and a visit changes only when it or the one before it is corrected.
-
-Of each kind of change (src/state.stet), so that refusing everything wouldn't pass:
-- A creation, reassignment, reset, new visit or settlement is accepted exactly when the spec allows
-  it, and stores the values that it's given. The routes use the spec's six caps.
-- A correction that repeats the current figures is accepted and changes nothing. Any other has to pass
-  the caps and the rules on meters, slots and stock (R2, R3 and R5). One that passes is stored with
-  its figures, manager and note, unless it gets `bag_closed`.
-- A reassignment changes only that machine's driver, and a reset only its readings and the record of
-  it. A visit or a correction changes no other machine, and a count or a settlement changes nothing
-  in a machine but its cash totals.
-
-Of the routes' replies (src/bag_routes.stet, src/machine_routes.stet and src/visit_routes.stet):
-- **A counter is shown only a bag's seal and state** (R12), unless it's closed and they counted it.
-  That holds when they look at a bag, list bags or count one.
-- A refused count gives nothing away. The refusal depends only on whether the bag exists, its state
-  and whether that counter has counted it.
-- A list of bags with no filter skips none. Showing or listing bags changes nothing that's stored.
-- On the routes that are open to drivers, a call about a machine succeeds only for a manager or its
-  current driver. A driver's list names only their own machines. A caller's role is one that their
-  name starts with.
-- If a machine's driver sends a stored visit again, just as it was first sent, they get 200 and
-  nothing changes. Anything else with that `seq` is refused.
-
-### Where the proofs stop
-- They take the store's and the server's libraries at their word, and say nothing of a call that
-  panics, or of how long a reply takes.
-- The claims on replies start once the body has been read, and end before the JSON is written. They
-  cover today's routes, so a new route that reads bags needs claims of its own.
-- For machines and visits, the claims on replies say who is kept out, but not what the others get. A
-  route could show a driver another machine's visit, refuse a valid change or leave a machine out of
-  a list, and only a test would notice.
-- Blind counting is proved of each bag that's shown. That a list gives nothing away by its order, its
-  `next` or the bags that a filter picks is only tested.
-- The store's rules are about changes. Rows that were saved before a rule was added aren't checked
-  again.
-
-### What's checked on every call
-The proofs rely on these checks. If one fails, the call panics and nothing is saved.
-- Before a correction, the next visit starts from the stock that the corrected one left. If there's no
-  next visit, the machine holds that stock.
-- A correction touches only its own machine's bags, from that visit on. So it gets `bag_closed` only
-  if one of those is closed.
-- A machine's list has only that machine's bags, and for a counter only closed ones that they counted.
+Three things are checked on every call, which fails and saves nothing if one is false. A correction
+starts from stocks that agree with one another, it touches only its own machine's bags, and a machine's
+list has only that machine's bags that the caller may see.
 
 ## What's only tested
-- That each route reads its body rightly and passes those values on, that a driver's name is in
-  TOKENS, and that a machine, a visit, a report and a count's coins are written out rightly.
-  Generated calls are compared with a plain model (P5, src/model.tests).
-- Which bag a correction's cash moves in, or whether it's unbagged, and so just when it gets
-  `bag_closed`. Also that the books as a whole stay as if each visit had been sent as last corrected
-  (P8): the proofs cover one change at a time, and the model replays the machine's whole life.
-- That data from before corrections opens, and can be corrected and listed by machine
-  (test/old_data.py).
-- That a filter finds all the right bags, that a list's order, size and `next` are right, and that
-  paging gives no bag twice.
-- That a counter learns nothing hidden from any reply as a whole. src/blindness.tests makes the same
-  calls on two sets of data that differ only in what's hidden, and compares what counters are sent.
-- Crashes, power loss and disk faults during each of the seven kinds of change (P6 and P9), and
-  simultaneous calls (P7), in src/faults.tests.
-- Everything about backups (R18, P12 and P13). test/backup.py and test/backup_drawn.py run the steps
-  above as they're shown, on drawn histories and damaged backups. test/backup_faults.py fails or kills
-  backup.py at each of its own writes, syncs and renames, where strace is installed. For a power loss,
-  it only checks the order of the syncs.
-- Which roles may call each route, and the order of errors. Blind counting rests on this too, since a
-  machine, its visits and its report show what a bag should hold.
-- Who is let in when a browser or a proxy adds a cookie, an origin or a host name (src/callers.tests).
-- That the store can really hold as much as the caps allow. test/all_visits.py stores 500,000 small
-  visits in the built program, and test/limits.py reaches four more caps. slow/full.py stores
-  500,000 of the largest, and slow/corrections.py 50,000 of the largest corrections. Those two take
-  minutes, so the gate doesn't run them.
+`stet test --thorough --scripts` tests the rest, partly by comparing the server with a plain model:
+- Requests are read rightly, answers have the right contents, and errors come in the spec's order.
+- Each route lets in only its own roles, and a machine's driver has to be in TOKENS. Blind counting
+  relies on those roles, since a machine's visits and its report show what a bag should hold.
+- Lists are filtered, ordered and paged rightly, and none of that tells a counter anything hidden.
+- A correction's cash goes to the right bag, so only the right closed bags refuse it. After many
+  corrections, the books are as if each visit had been sent as last corrected.
+- Changes survive crashes, power loss and disk faults, and calls made at once act as if made in turn.
+- Data from before corrections still opens, and the example above gives the answers shown.
+- Backups work by the steps above, even if one is damaged or a step fails partway. Those failures are
+  tried only where strace is installed, and for a power loss only the order of the syncs is checked.
+- The store holds as much as the caps allow. The two largest trials take minutes, so they're in slow/
+  and are run by hand.
