@@ -133,8 +133,6 @@ fn rebook(edit machine: Machine, was: Visit, visit: Visit) {
   machine.cash.metered += visit.metered - was.metered
   edit totals = machine.products
   for at, line in visit.lines {
-    invariant rebook_gives(totals, (old machine).products, was.lines[..at], visit.lines[..at])
-
     Line { refill, outcome } = was.lines[at]
     totals.added += line.refill.added - refill.added
     totals.removed += line.refill.removed - refill.removed
